@@ -4,7 +4,7 @@ import vectors { vec3 }
 import ./hangul { Consonant }
 import ./timber { Kind, Piece }
 
-pub type StrokeLength = Int where it is 2 | 3 | 5..=8 | 10 | 11 | 17
+pub type StrokeLength = Int where it is 2 | 3 | 5..=8 | 10 | 11 | 13 | 17
 
 // The beams that are laid end to end to make a stroke.
 table beams_for(length: StrokeLength) -> List<Kind> {
@@ -16,6 +16,7 @@ table beams_for(length: StrokeLength) -> List<Kind> {
   8    => [:beam_5, :beam_3]
   10   => [:beam_5, :beam_5]
   11   => [:beam_11]
+  13   => [:beam_11, :beam_2]
   else => [:beam_3, :beam_11, :beam_3]
 }
 

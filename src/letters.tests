@@ -8,7 +8,7 @@ fn is_part_of(part: [Piece], whole: [Piece]) -> Bool {
 }
 
 test "a stroke's beams add up to its length" {
-  length: StrokeLength = each(2, 3, 5, 6, 7, 8, 10, 11, 17)
+  length: StrokeLength = each(2, 3, 5, 6, 7, 8, 10, 11, 13, 17)
   expect beams_for(length).sum(kind => kind.length) == F64(length)
 }
 

@@ -1,7 +1,46 @@
-import ./hangul
+// remodel [WORD...] [-o FILE]
+import cli
+import io
+import system
+import ./building
+import ./hangul { Word }
+import ./picture
 
-fn main() {
-  for argument in Env.args() {
-    for word in hangul.read_words(argument) { Console.print("{word.text}: {word.syllables.size}") }
+// Writes a looping SVG in which a wooden model of each Korean word is rebuilt as the next.
+data Options {
+  words: List<Text>,  // words in Hangul, such as 곰 문
+  out: cli.File?,     // save the picture here instead of printing it
+}
+
+Options is cli.Cli { words as "WORD", out as "-o --out" }
+
+// Bear, door, day, moon, sea, wharf, courtyard and park.
+const default_words = "곰 문 날 달 바다 부두 마당 공원"
+
+fn draw(words: [Word]) -> Text {
+  picture.draw(
+    words[0].text,
+    building.slots_of(words[0], words[0].syllables.size).map(slot => slot.piece),
+  )
+}
+
+fn report(exit_code: u8, message: Str) -> u8 {
+  io.report(exit_code, "remodel: {system.unquoted_line(message)}")
+}
+
+fn main() -> u8 {
+  options = cli.read<Options>("remodel") catch e { return cli.report(e) }
+  text = if options.words.is_empty() { default_words } else { options.words.join(" ") }
+  words = hangul.read_words(text) catch e {
+    return report(
+      2,
+      "can't build \"{e.word}\": \"{e.char}\" isn't a whole Hangul syllable, like 곰",
+    )
   }
+
+  if words.is_empty() { return report(2, "the words are blank") }
+
+  svg = draw(words)
+  io.save_or_print(options.out?.path(), add => add(svg)) catch e { return report(1, "{e}") }
+  0
 }

@@ -44,6 +44,13 @@ pub fn build(syllable: Syllable) -> List<Letter> {
     built.push(Letter { role: :vowel, pieces })
   }
 
+  // Seen from above, the tick of a final ㅊ or ㅎ would join the vowel over it.
+  if syllable.final().any(letter => letter is :chieut | :hieut) {
+    for edit letter in built {
+      letter.pieces = letter.pieces.map(piece => piece.moved(vec3(0.0, 1.0, 0.0)))
+    }
+  }
+
   built + consonants(syllable.final(), 0.0, 0.0, 7, false)
     .map(pieces => Letter { role: :final, pieces })
 }
@@ -63,15 +70,15 @@ table upper_storey(has_final: Bool, has_lying: Bool, has_standing: Bool) -> Stor
   false | true  | false => Storey { initial_y: 6.0 }
   false | true  | true  => Storey { initial_y: 7.5, lying_y: 2.0 }
   true  | false | _     => Storey { initial_y: 10.0, standing_y: 9.0, standing_length: 11 }
-  true  | true  | false => Storey { initial_y: 13.0, initial_height: 7, lying_y: 8.0 }
+  true  | true  | false => Storey { initial_y: 14.0, initial_height: 7, lying_y: 8.5 }
   true  | true  | true  => crowded_storey
 }
 
 const crowded_storey = Storey {
-  initial_y: 13.5,
+  initial_y: 14.0,
   initial_height: 7,
-  lying_y: 8.5,
-  standing_y: 8.0,
+  lying_y: 9.0,
+  standing_y: 8.5,
   standing_length: 13,
 }
 

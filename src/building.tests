@@ -46,6 +46,7 @@ test "곰 stands on ㅁ" {
     .........#.........
     .#################.
     ...................
+    ...................
     ....###########....
     ....#.........#....
     ....#.........#....
@@ -111,7 +112,7 @@ test "in every syllable, the letters stand apart in reading order, inside the pl
       if letter.role == :final { expect least(letter.pieces, up) < 1.0 + rounding }
 
       for earlier in built[..index] {
-        is_below = gap(letter, earlier, up) > 0.4
+        is_below = gap(letter, earlier, up) > 0.9
         is_beside = gap(earlier, letter, right) > 0.4
         is_standing =
           syllable.vowel().standing is not none and index == built.size - syllable.final().size - 1

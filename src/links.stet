@@ -124,14 +124,11 @@ fn singles(from: [Slot], to: [Slot], taken: Taken, kind: Kind) -> List<Assembly>
 
   var found = List<Assembly>()
   for row, column in graph.min_cost_assignment(sources.size, targets.size, costs) {
-    if column is some(chosen) {
-      found.push(single(from, to, Link { from: sources[row], to: targets[Int(chosen)] }))
-    }
+    chosen = column else continue
+    link = Link { from: sources[row], to: targets[Int(chosen)] }
+    turn = from[link.from].piece.turn_to(to[link.to].piece)
+    found.push(Assembly { links: [link], turn, worth: 0.0 })
   }
 
   found
-}
-
-pub fn single(from: [Slot], to: [Slot], link: Link) -> Assembly {
-  Assembly { links: [link], turn: from[link.from].piece.turn_to(to[link.to].piece), worth: 0.0 }
 }

@@ -26,6 +26,11 @@ pub fn Solid.reach(self, direction: Point) -> F64 {
   in_face + through.abs()
 }
 
+// How far it extends from its center along x, y and z.
+pub fn Solid.extent(self) -> Point {
+  vec3(@reach(world_axes[0]), @reach(world_axes[1]), @reach(world_axes[2]))
+}
+
 // The height of its lowest point.
 pub fn Solid.bottom(self) -> F64 { @center.y - @reach(world_axes[1]) }
 
@@ -57,7 +62,14 @@ pub fn Sweep.parting(self, other: Sweep) -> Point? {
 }
 
 fn likely_partings(a: Solid, b: Solid) -> [Point; 7] {
-  // A ring can be passed on any side, but only counts as passed along the line between the centers.
-  between = if a.is_round or b.is_round { (b.center - a.center).normalize() } else { none }
-  [a.axes[2], b.axes[2], a.axes[0], a.axes[1], b.axes[0], b.axes[1], between else a.axes[0]]
+  // Something can be beside a ring in any direction. The one to try is toward its center.
+  through = if a.is_round { a.axes[2] } else { b.axes[2] }
+  offset = b.center - a.center
+  radial = if a.is_round or b.is_round {
+    (offset - through * offset.dot(through)).normalize()
+  } else {
+    none
+  }
+
+  [a.axes[2], b.axes[2], a.axes[0], a.axes[1], b.axes[0], b.axes[1], radial else a.axes[0]]
 }

@@ -20,3 +20,9 @@ test "a ring is as high as it's wide until it lies flat" {
   expect Solid.of(ring).bottom().is_near(6.25, rounding)
   expect Solid.of(Piece { ..ring, tilt: 90.0 }).bottom().is_near(9.25, rounding)
 }
+
+test "a ring can be drawn out past the corner of a beam" {
+  ring = Piece { kind: :large_ring, center: vec3(6.0, 3.0, 0.0) }
+  drawn_out = Sweep { from: Solid.of(ring), to: Solid.of(ring.moved(vec3(0.0, 0.0, 3.0))) }
+  expect drawn_out.parting(Sweep.still(beam_at(0.0, 0.0))) is not none
+}

@@ -97,18 +97,20 @@ fn lined_up(goal: Piece, piece: Piece) -> Piece {
 
 // Draws a piece out of its building, carries it over the courtyard and sets it down on its seat.
 fn flight(piece: Piece, seat: Piece) -> Route {
-  drawn_out = piece.center + forward(3.0)
-  (set_off, lowering) = (10, 12)
+  drawn_out = piece.center + forward(4.0)
+
+  // Each leg begins before the last has ended, so that the piece never stops on the way.
+  (set_off, leg) = (10, 12)
   crossing = whole_ticks(16.0 + (seat.center - piece.center).length() * 0.4)
   set_down = set_off + crossing - 3
   (first_bottom, last_bottom) = (Solid.of(piece).bottom(), Solid.of(seat).bottom())
   lifted = max(first_bottom, headroom)
 
-  List.filled_by(set_down + lowering + 1, tick => {
+  List.filled_by(set_down + leg + 1, tick => {
     progress = ease(tick, set_off, crossing)
     posed = Piece {
       kind: piece.kind,
-      center: piece.center.mix(drawn_out, ease(tick, 0, lane_ticks))
+      center: piece.center.mix(drawn_out, ease(tick, 0, leg))
         + (seat.center - drawn_out) * progress,
       spin: piece.spin + (seat.spin - piece.spin) * progress,
       tilt: seat.tilt * progress,
@@ -116,9 +118,9 @@ fn flight(piece: Piece, seat: Piece) -> Route {
 
     // It's steered by its lowest point, which is what has to clear things while it turns.
     bottom = first_bottom
-      + (lifted - first_bottom) * ease(tick, clear_ticks, lowering)
+      + (lifted - first_bottom) * ease(tick, clear_ticks, leg)
       + (headroom - lifted) * progress
-      + (last_bottom - headroom) * ease(tick, set_down, lowering)
+      + (last_bottom - headroom) * ease(tick, set_down, leg)
     [posed.moved(vec3(0.0, bottom - Solid.of(posed).bottom(), 0.0))]
   })
 }

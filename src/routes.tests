@@ -7,6 +7,7 @@ fn check(route: Route, from: [Piece], to: [Piece]) {
   for member, piece in from {
     expect route[0][member].coincides(piece) and route[0][member].spin.is_near(piece.spin, rounding)
     expect route[route.size - 1][member].coincides(to[member])
+    for tick in 1..route.size { expect route[tick] != route[tick - 1] }
     expect route.all(poses => Solid.of(poses[member]).bottom() > -rounding)
   }
 }
@@ -24,13 +25,15 @@ test "an assembly turns as one body, and stays above the table" {
 test "a piece that has stepped aside comes back to the plane of the letters" {
   aside = step_aside([floor])
   waiting = aside[aside.size - 1]
-  check(shift(waiting, [floor], 0.0, lanes[1]), waiting, [floor])
+  goal = floor.moved(vec3(4.0, 0.0, 0.0))
+  check(shift(waiting, [goal], 0.0, lanes[1]), waiting, [goal])
 }
 
 test "a post goes to be a bench and a ring to be a pond, and both come back" {
   ring = Piece { kind: :large_ring, center: vec3(0.0, 3.75, 0.0) }
   (piece, seat) = each(
     (post, Piece { kind: :beam_11, center: vec3(9.0, 1.0, 20.0), spin: 180.0 }),
+    (post.moved(vec3(0.0, 9.0, 0.0)), Piece { kind: :beam_11, center: vec3(9.0, 1.0, 20.0) }),
     (ring, Piece { kind: :large_ring, center: vec3(-9.0, 0.75, 15.0), tilt: 90.0 }),
   )
   check(retire(piece, seat), [piece], [seat])

@@ -1,0 +1,127 @@
+import vectors { vec3 }
+import ./building { Slot }
+import ./courtyard { street_depth }
+import ./samples { Spellings, built, built_from, filmed, words_of }
+import ./timber { Point, depth }
+
+// Blending between ticks cuts the corner of a turn, by much less than this.
+const slack = 0.05
+
+// Whether a point is inside the wood. This doesn't use the planes that the traffic is steered by.
+fn is_inside(point: Point, piece: Piece, axes: [Point; 3]) -> Bool {
+  [along, across, through] =
+    axes.map(axis => (point - piece.center).dot(axis).abs() + slack) else panic("three axes")
+  half = piece.kind.length / 2.0
+  through < depth / 2.0
+    and if piece.kind.is_ring { along.hypot(across) < half } else { along < half and across < 0.5 }
+}
+
+// Points all along a piece's edges.
+fn edge_points(piece: Piece) -> List<Point> {
+  axes = piece.axes()
+  half = piece.kind.length / 2.0
+  var points = List<Point>()
+  for step in 0..=16 {
+    (along, angle) = (F64(step - 8) / 8.0 * half, F64(step * 22).to_radians())
+    for side in [-0.5, 0.5] {
+      in_face = if piece.kind.is_ring {
+        (axes[0] * angle.cos() + axes[1] * angle.sin()) * half
+      } else {
+        axes[0] * along + axes[1] * side * 0.8
+      }
+
+      points.push(piece.center + in_face + axes[2] * (side * depth * 0.8))
+      points.push(piece.center + in_face - axes[2] * (side * depth * 0.8))
+    }
+  }
+
+  points
+}
+
+fn halfway(a: Piece, b: Piece) -> Piece {
+  Piece {
+    ..a,
+    center: a.center.mix(b.center, 0.5),
+    spin: (a.spin + b.spin) / 2.0,
+    tilt: (a.tilt + b.tilt) / 2.0,
+  }
+}
+
+fn check_nothing_collides(film: Film) {
+  for tick in 0..film.duration {
+    pieces = film.tracks.map(track => halfway(track[tick], track[tick + 1]))
+    for number, piece in pieces {
+      if film.tracks[number][tick] == film.tracks[number][tick + 1] { continue }
+      points = edge_points(piece)
+      expect points.all(point => point.y > -slack)
+      for other_number, other in pieces {
+        reach = (piece.kind.length + other.kind.length) / 2.0 + 1.0
+        if other_number == number or (other.center - piece.center).length() > reach { continue }
+        axes = other.axes()
+        expect not points.any(point => is_inside(point, other, axes))
+      }
+    }
+  }
+}
+
+// Each time that nothing moves, what stands behind the street is the next word.
+fn check_rests(film: Film, words: [List<Slot>]) {
+  var expected = words.map(word => word) + [words[0]]
+  expected.dedup()
+  var word = 0
+  for tick in 0..film.duration {
+    if film.tracks.any(track => track[tick] != track[tick + 1]) { continue }
+    standing = film.tracks.map(track => track[tick]).filter(piece => piece.center.z < street_depth)
+    if not spells(standing, expected[word]) { word += 1 }
+    expect word < expected.size and spells(standing, expected[word])
+  }
+
+  expect word == expected.size - 1
+}
+
+fn spells(pieces: [Piece], word: [Slot]) -> Bool {
+  pieces.size == word.size and word.all(slot => pieces.any(piece => piece.coincides(slot.piece)))
+}
+
+fn check_continuity(film: Film) {
+  for track in film.tracks {
+    expect track.size == film.duration + 1 and track[film.duration].coincides(track[0])
+    for tick in 0..film.duration {
+      (now, next) = (track[tick], track[tick + 1])
+      expect next.kind == now.kind and (next.center - now.center).length() < 4.0
+      expect (next.spin - now.spin).abs() < 10.0 and (next.tilt - now.tilt).abs() < 10.0
+    }
+  }
+}
+
+fn check(words: [List<Slot>]) {
+  film = filmed(words)
+  check_rests(film, words)
+  check_continuity(film)
+  check_nothing_collides(film)
+}
+
+test "any words rest as Hangul, move without jumps or collisions, and close the loop" (
+  spellings: Spellings,
+) {
+  set_time_limit(120s)
+  check(built(words_of(spellings)))
+}
+
+test "so do one word, repeats, trades of place and crowded syllables" {
+  check(built_from(each("곰", "곰 곰 문", "가나 나가", "응 쀍쀍 이", "꽃 쌀 많 읊", "곰문 문곰")))
+}
+
+test "곰 turns over on the spot, and takes its time" {
+  film = filmed(built_from("곰 문"))
+  expect film.tracks.size == 10
+  expect film.tracks.all(track => track.all(piece => piece.center.z == 0.0))
+  expect film.tracks.all(track => track[film.duration / 2].spin == track[0].spin - 180.0)
+  expect film.duration / 2 - rest_ticks > 5 * ticks_per_second
+}
+
+test "only the roof moves as ㄴ becomes ㄷ" {
+  film = filmed(built_from("나 다"))
+  moving = film.tracks.filter(track => track.any(piece => piece != track[0]))
+  expect moving.map(track => track[film.duration / 2].center) == [vec3(-3.5, 12.5, 0.0)]
+}

@@ -3,8 +3,11 @@ import cli
 import io
 import system
 import ./building
+import ./courtyard
+import ./film
 import ./hangul { Word }
 import ./picture
+import ./plan
 
 // Writes a looping SVG in which a wooden model of each Korean word is rebuilt as the next.
 data Options {
@@ -18,10 +21,11 @@ Options is cli.Cli { words as "WORD", out as "-o --out" }
 const default_words = "곰 문 날 달 바다 부두 마당 공원"
 
 fn draw(words: [Word]) -> Text {
-  picture.draw(
-    words[0].text,
-    building.slots_of(words[0], words[0].syllables.size).map(slot => slot.piece),
-  )
+  plot_count = words.map(word => word.syllables.size).max() else panic("there are no words")
+  planned = plan.for_words(words.map(word => building.slots_of(word, plot_count)))
+  yard = courtyard.lay_out(planned, plot_count)
+  title = words.map(word => word.text).join(" → ")
+  picture.draw(title, film.choreograph(planned, yard.seats))
 }
 
 fn report(exit_code: u8, message: Str) -> u8 {

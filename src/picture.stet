@@ -1,29 +1,66 @@
 // Puts the whole SVG together.
 import markup
 import vectors { vec2 }
+import ./film { Film }
+import ./keyframes { Keys }
 import ./layers { Bounds }
 import ./solid { Solid, Sweep }
-import ./timber { Piece }
 import ./view { number }
 import ./woodwork
 
-pub fn draw(title: Str, pieces: [Piece]) -> Text {
-  solids = pieces.map(piece => Solid.of(piece))
-  var bounds = Bounds.of(solids[0])
-  for solid in solids { bounds = bounds.union(Bounds.of(solid)) }
-  (corner, size) = (bounds.low - vec2(40.0, 40.0), bounds.high - bounds.low + vec2(80.0, 80.0))
+// Something that moves: how it's drawn, and the space that it fills at each tick.
+data Thing { drawing: Html, shadow: Html, solids: List<Solid> }
 
-  piece_layers = layers.layers_for(solids.map(solid => Sweep.still(solid)))
-  order = List.filled_by(pieces.size, index => index).sorted_by(index => piece_layers[index])
-  wood = order.map(index => woodwork.draw(pieces[index]))
+pub fn draw(title: Str, film: Film) -> Text {
+  things = film.tracks.map(track => {
+    keys = Keys.of(track)
+    Thing {
+      drawing: woodwork.draw(keys),
+      shadow: woodwork.shadow(keys),
+      solids: track.map(piece => Solid.of(piece)),
+    }
+  })
+
+  var bounds = Bounds.of(things[0].solids[0])
+  for thing in things {
+    for solid in thing.solids { bounds = bounds.union(Bounds.of(solid)) }
+  }
+
+  (corner, size) = (bounds.low - vec2(40.0, 40.0), bounds.high - bounds.low + vec2(80.0, 80.0))
+  var drawings = List<Html>()
+  for index, thing in things { drawings.push("<g id='thing-{index}'>{thing.drawing}</g>\n") }
 
   page: Html = """
     <svg xmlns="http://www.w3.org/2000/svg" viewBox="{number(corner.x)} {number(corner.y)} {number(size.x)} {number(size.y)}">
     <title>{title}</title>
-    <defs>{woodwork.definitions()}</defs>
+    <defs>
+    <filter id="soft"><feGaussianBlur stdDeviation="2.2"/></filter>
+    {woodwork.definitions()}{drawings}</defs>
     <rect x="{number(corner.x)}" y="{number(corner.y)}" width="100%" height="100%" fill="#5d8079"/>
-    {wood}
-    </svg>
+    <g fill="#0b1f24" opacity=".3" filter="url(#soft)">{things.map(thing => thing.shadow)}</g>
+    {stack(things, film.duration)}</svg>
     """
   page.xml() + "\n"
+}
+
+// SVG can't reorder its elements as it plays. So each thing is defined once and has a `use` in
+// every layer that it ever needs, and exactly one of those is displayed at a time.
+fn stack(things: [Thing], duration: Int) -> List<Html> {
+  var by_tick = List<List<Int>>(), previous = List<Sweep>()
+  for tick in 0..duration {
+    sweeps = things.map(thing => Sweep { from: thing.solids[tick], to: thing.solids[tick + 1] })
+    by_tick.push(if sweeps == previous { by_tick[tick - 1] } else { layers.layers_for(sweeps) })
+    previous = sweeps
+  }
+
+  by_tick.push(by_tick[0])
+  var entries = List<(Int, Html)>()
+  for index in 0..things.size {
+    history = Keys.of(by_tick.map(tick_layers => tick_layers[index]))
+    for layer in Set.of(history.keys.map(key => key.value)) {
+      entries.push((layer, keyframes.showing(index, history.map(current => current == layer))))
+    }
+  }
+
+  entries.sorted_by(entry => entry.0).map(entry => entry.1)
 }

@@ -1,10 +1,11 @@
 // Paints pieces as basswood.
 import markup
 import vectors { vec3 }
+import ./keyframes { Keys, recolor, reshape, transformed }
 import ./outline { outline }
 import ./solid { world_axes }
 import ./timber { Kind, Piece, Point, depth }
-import ./view { camera, number }
+import ./view { camera, lamp, number }
 
 // A beam's front is drawn once for each kind, and turned into place.
 pub fn definitions() -> Html {
@@ -33,23 +34,49 @@ fn wall_color(facing: Point) -> Text {
   "#{[color.x, color.y, color.z].map(level => level.to_int_clamped(0, 255).hex(2)).join("")}"
 }
 
-pub fn draw(piece: Piece) -> Html {
-  shape = outline(piece, camera)
-  faces: Html = if piece.kind.is_ring {
-    """
-      <path fill="url(#inner-wall)" d="{shape.walls[0].path}"/><path fill="url(#outer-wall)" d="{shape.walls[1].path}"/><path fill="#f8e7c0" d="{shape.front}"/>
-      """
-  } else {
-    walls: List<Html> =
-      shape.walls.map(wall => "<path fill='{wall_color(wall.facing)}' d='{wall.path}'/>")
-    plane = camera.plane(world_axes[2] * (depth / 2.0), world_axes[0], world_axes[1])
-    """
-      {walls}<g transform="{plane}"><use href="#front-{Int(piece.kind)}" transform="rotate({number(piece.spin)})"/></g>
-      """
+// A piece's outline only depends on how it's turned, so most moves don't change it.
+fn attitudes(track: Keys<Piece>) -> Keys<Piece> {
+  track.map(piece => Piece { ..piece, center: vec3(0.0, 0.0, 0.0) })
+}
+
+pub fn draw(track: Keys<Piece>) -> Html {
+  turns = attitudes(track)
+  faces = if track.first().kind.is_ring { ring(turns) } else { beam(turns) }
+  wood: Html = "<g stroke='#a9854f' stroke-width='.4' stroke-linejoin='round'>{faces}</g>"
+  transformed(:translate, track.map(piece => camera.at(piece.center)), wood)
+}
+
+pub fn shadow(track: Keys<Piece>) -> Html {
+  paths = attitudes(track).map(piece => outline(piece, lamp).silhouette())
+  shape: Html = "<path d='{paths.first()}'>{reshape(paths)}</path>"
+  transformed(:translate, track.map(piece => lamp.at(piece.center)), shape)
+}
+
+fn beam(turns: Keys<Piece>) -> Html {
+  shapes = turns.map(piece => outline(piece, camera))
+  var walls = List<Html>()
+  for side in 0..2 {
+    paths = shapes.map(shape => shape.walls[side].path)
+    colors = shapes.map(shape => wall_color(shape.walls[side].facing))
+    walls.push(
+      "<path d='{paths.first()}' fill='{colors.first()}'>{reshape(paths)}{recolor(colors)}</path>"
+    )
   }
 
-  """
-    <g stroke="#a9854f" stroke-width=".4" stroke-linejoin="round" transform="translate({camera.at(piece.center)})">{faces}</g>
+  // Beams only turn in the plane of the letters, so the front can turn as a flat drawing.
+  plane = camera.plane(world_axes[2] * (depth / 2.0), world_axes[0], world_axes[1])
+  front: Html = "<use href='#front-{Int(turns.first().kind)}'/>"
+  "{walls}<g transform='{plane}'>{transformed(:rotate, turns.map(piece => number(piece.spin)), front)}</g>"
+}
 
+fn ring(turns: Keys<Piece>) -> Html {
+  shapes = turns.map(piece => outline(piece, camera))
+  (inner, outer) =
+    (shapes.map(shape => shape.walls[0].path), shapes.map(shape => shape.walls[1].path))
+  front = shapes.map(shape => shape.front)
+  """
+    <path fill="url(#inner-wall)" d="{inner.first()}">{reshape(inner)}</path>
+    <path fill="url(#outer-wall)" d="{outer.first()}">{reshape(outer)}</path>
+    <path fill="#f8e7c0" d="{front.first()}">{reshape(front)}</path>
     """
 }

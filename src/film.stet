@@ -1,12 +1,12 @@
 // Turns a plan into every piece's pose at every tick of the loop.
 import ./plan { Plan, Shift }
-import ./routes { ticks_per_second }
+import ./routes
 import ./solid { Solid, Sweep }
 import ./timber { Piece }
 import ./traffic { Traffic }
 
-// How long each word stands still.
-pub const rest_ticks = 4 * ticks_per_second
+// How long each word stands still, which gives people time to sit down.
+pub const rest_ticks = 56
 
 pub data Film {
   // Each piece's poses, from tick 0 to `duration`, which is tick 0 again.

@@ -1,20 +1,11 @@
 import vectors { vec3 }
 import ./building { Slot }
 import ./courtyard { street_depth }
-import ./samples { Spellings, built, built_from, filmed, words_of }
+import ./samples { Spellings, built, built_from, filmed, is_inside, words_of }
 import ./timber { Point, depth }
 
 // Blending between ticks cuts the corner of a turn, by much less than this.
 const slack = 0.05
-
-// Whether a point is inside the wood. This doesn't use the planes that the traffic is steered by.
-fn is_inside(point: Point, piece: Piece, axes: [Point; 3]) -> Bool {
-  [along, across, through] =
-    axes.map(axis => (point - piece.center).dot(axis).abs() + slack) else panic("three axes")
-  half = piece.kind.length / 2.0
-  through < depth / 2.0
-    and if piece.kind.is_ring { along.hypot(across) < half } else { along < half and across < 0.5 }
-}
 
 // Points all along a piece's edges.
 fn edge_points(piece: Piece) -> List<Point> {
@@ -58,7 +49,7 @@ fn check_nothing_collides(film: Film) {
         reach = (piece.kind.length + other.kind.length) / 2.0 + 1.0
         if other_number == number or (other.center - piece.center).length() > reach { continue }
         axes = other.axes()
-        expect not points.any(point => is_inside(point, other, axes))
+        expect not points.any(point => is_inside(point, other, axes, margin: -slack))
       }
     }
   }
@@ -117,7 +108,7 @@ test "곰 turns over on the spot, and takes its time" {
   expect film.tracks.size == 10
   expect film.tracks.all(track => track.all(piece => piece.center.z == 0.0))
   expect film.tracks.all(track => track[film.duration / 2].spin == track[0].spin - 180.0)
-  expect film.duration / 2 - rest_ticks > 5 * ticks_per_second
+  expect film.duration / 2 - rest_ticks > 5 * routes.ticks_per_second
 }
 
 test "only the roof moves as ㄴ becomes ㄷ" {

@@ -6,6 +6,7 @@ import ./building
 import ./courtyard
 import ./film
 import ./hangul { Word }
+import ./people
 import ./picture
 import ./plan
 
@@ -25,7 +26,8 @@ fn draw(words: [Word]) -> Text {
   planned = plan.for_words(words.map(word => building.slots_of(word, plot_count)))
   yard = courtyard.lay_out(planned, plot_count)
   title = words.map(word => word.text).join(" → ")
-  picture.draw(title, film.choreograph(planned, yard.seats))
+  filmed = film.choreograph(planned, yard.seats)
+  picture.draw(title, filmed, people.populate(yard, filmed))
 }
 
 fn report(exit_code: u8, message: Str) -> u8 {

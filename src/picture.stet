@@ -1,9 +1,11 @@
 // Puts the whole SVG together.
 import markup
 import vectors { vec2 }
+import ./figure
 import ./film { Film }
 import ./keyframes { Keys }
 import ./layers { Bounds }
+import ./people { Person }
 import ./solid { Solid, Sweep }
 import ./view { number }
 import ./woodwork
@@ -11,8 +13,8 @@ import ./woodwork
 // Something that moves: how it's drawn, and the space that it fills at each tick.
 data Thing { drawing: Html, shadow: Html, solids: List<Solid> }
 
-pub fn draw(title: Str, film: Film) -> Text {
-  things = film.tracks.map(track => {
+pub fn draw(title: Str, film: Film, people: [Person]) -> Text {
+  var things = film.tracks.map(track => {
     keys = Keys.of(track)
     Thing {
       drawing: woodwork.draw(keys),
@@ -20,6 +22,15 @@ pub fn draw(title: Str, film: Film) -> Text {
       solids: track.map(piece => Solid.of(piece)),
     }
   })
+
+  for person in people {
+    keys = Keys.of(person.stances)
+    things.push(Thing {
+      drawing: figure.draw(keys),
+      shadow: figure.shadow(keys),
+      solids: person.stances.map(figure.space),
+    })
+  }
 
   var bounds = Bounds.of(things[0].solids[0])
   for thing in things {
@@ -37,7 +48,7 @@ pub fn draw(title: Str, film: Film) -> Text {
     <filter id="soft"><feGaussianBlur stdDeviation="2.2"/></filter>
     {woodwork.definitions()}{drawings}</defs>
     <rect x="{number(corner.x)}" y="{number(corner.y)}" width="100%" height="100%" fill="#5d8079"/>
-    <g fill="#0b1f24" opacity=".3" filter="url(#soft)">{things.map(thing => thing.shadow)}</g>
+    <g color="#0b1f24" fill="currentColor" opacity=".3" filter="url(#soft)">{things.map(thing => thing.shadow)}</g>
     {stack(things, film.duration)}</svg>
     """
   page.xml() + "\n"

@@ -1,9 +1,10 @@
-// Words for the other modules' tests.
+// Words and helpers for the other modules' tests.
 import ./building { Slot }
-import ./courtyard
+import ./courtyard { Courtyard }
 import ./film { Film }
 import ./hangul { Syllable, Word }
 import ./plan
+import ./timber { Piece, Point, depth }
 
 // Test inputs are kept to the size of real use: a few words of a few syllables.
 pub type Spelling = List<Syllable> where 1 <= it.size <= 3
@@ -20,8 +21,21 @@ pub fn built(words: [Word]) -> List<List<Slot>> {
 
 pub fn built_from(text: Str) -> List<List<Slot>> { built(hangul.read_words(text)) }
 
-pub fn filmed(words: [List<Slot>]) -> Film {
-  planned = plan.for_words(words)
+pub fn yard_for(words: [List<Slot>]) -> Courtyard {
   syllable_counts = words.map(word => word[word.size - 1].syllable + 1)
-  film.choreograph(planned, courtyard.lay_out(planned, syllable_counts.max() else 0).seats)
+  courtyard.lay_out(plan.for_words(words), syllable_counts.max() else 0)
+}
+
+pub fn filmed(words: [List<Slot>]) -> Film {
+  film.choreograph(plan.for_words(words), yard_for(words).seats)
+}
+
+// Whether a point is inside the wood, once that's grown by the margin. This doesn't use the planes
+// that the traffic is steered by.
+pub fn is_inside(point: Point, piece: Piece, axes: [Point; 3], margin: F64) -> Bool {
+  [along, across, through] = axes.map(axis => (point - piece.center).dot(axis).abs() - margin)
+    else panic("there are three axes")
+  half = piece.kind.length / 2.0
+  through < depth / 2.0
+    and if piece.kind.is_ring { along.hypot(across) < half } else { along < half and across < 0.5 }
 }

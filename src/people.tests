@@ -1,0 +1,56 @@
+import ./building { Slot }
+import ./figure { Part }
+import ./samples { Spellings, built, built_from, filmed, is_inside, words_of, yard_for }
+
+fn check(words: [List<Slot>]) {
+  (yard, loop_film) = (yard_for(words), filmed(words))
+  for person in populate(yard, loop_film) {
+    expect person.stances.size == loop_film.duration + 1
+    expect person.stances[0] == person.stances[loop_film.duration]
+    for tick in 0..loop_film.duration {
+      (now, next) = (person.stances[tick], person.stances[tick + 1])
+      expect (next.feet - now.feet).length() < 0.4 and (next.heading - now.heading).abs() < 45.0
+      expect (next.sitting - now.sitting).abs() < 0.25 and (next.bow - now.bow).abs() < 0.25
+
+      // Whoever is sitting, even partly, has a seat under them that isn't about to move.
+      if now.sitting > 0.0 {
+        number = person.seat else panic("sitting on nothing")
+        seat = yard.seats[number] else panic("sitting on a building")
+        for later in 0..=10 {
+          expect loop_film.tracks[number][(tick + later) % loop_film.duration].coincides(seat)
+        }
+      }
+
+      for track in loop_film.tracks {
+        piece = track[tick]
+        if (piece.center - now.feet).length() > piece.kind.length / 2.0 + 6.0 { continue }
+        if tick > 0 and piece == track[tick - 1] and now == person.stances[tick - 1] { continue }
+        axes = piece.axes()
+        for line in Part.all.flat_map(part => figure.joints(now, part)) {
+          expect not line.any(joint => is_inside(joint, piece, axes, margin: 0.15))
+        }
+      }
+    }
+  }
+}
+
+test "people are up before their seat goes, are never struck, and never jump" (
+  spellings: Spellings,
+) {
+  set_time_limit(120s)
+  check(built(words_of(spellings)))
+}
+
+test "that holds with no spares, with one, and with a crowd" {
+  check(built_from(each("곰 문", "나 다", "이 쀍쀍쀍 응응")))
+}
+
+test "someone sits on the spare roof of ㄷ, bows as it goes, and comes back" {
+  words = built_from("나 다")
+  loop_film = filmed(words)
+  stances = populate(yard_for(words), loop_film)[0].stances
+  expect stances.any(stance => stance.sitting == 1.0) and stances.any(stance => stance.bow == 1.0)
+  expect stances[loop_film.duration / 2].sitting == 0.0
+}
+
+expect ticks_unchanged([true, false, false, true, true]) == [2, 0, 1, 0, 1]

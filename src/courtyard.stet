@@ -11,6 +11,9 @@ pub const street_depth = 10.0
 // Benches stand on feet, which make them as high as the rim of a pond.
 pub const seat_height = depth
 
+// A pond's water stands this high, whether its rim is there or not.
+pub const water_level = 1.1
+
 const seat_gap = 2.5
 const aisle = 4.5
 

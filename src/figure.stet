@@ -29,16 +29,19 @@ pub fn joints(stance: Stance, part: Part) -> List<List<Point>> {
   hips = stance.feet + (up * 2.1).mix(up * (seat_height + 0.35) - ahead, sitting)
   shoulders = hips + spine * 1.25
 
+  // Even at rest one foot is ahead, or from the side they'd look like pegs.
+  stride = 0.4 + stance.stride * 0.8
+
   match part {
     :legs => [-1.0, 1.0].map(side => {
-      (out, swing) = (aside * (0.22 * side), ahead * (stance.stride * side))
+      (out, swing) = (aside * (0.22 * side), ahead * (stride * side))
       knee = stance.feet + (up * 1.1 + swing * 0.4).mix(up * (seat_height + 0.2), sitting)
-      foot = stance.feet + up * (0.2 + 0.4 * sitting) + swing * 0.6
+      foot = stance.feet + up * (0.2 + 0.4 * sitting) + swing * (0.65 - 0.4 * sitting)
       [hips + out, knee + out, foot + out]
     })
     :arms => [-1.0, 1.0].map(side => {
       out = aside * (0.52 * side)
-      hanging = shoulders - up * 1.3 - ahead * (0.45 * stance.stride * side)
+      hanging = shoulders - up * 1.3 - ahead * (0.8 * stride * side)
       hand = hanging.mix(hips + ahead * 0.7 + up * 0.15, sitting)
       [shoulders + out * 0.7, shoulders - up * 0.65 + out * 1.1, hand + out]
     })

@@ -27,7 +27,7 @@ fn draw(words: [Word]) -> Text {
   yard = courtyard.lay_out(planned, plot_count)
   title = words.map(word => word.text).join(" → ")
   filmed = film.choreograph(planned, yard.seats)
-  picture.draw(title, filmed, people.populate(yard, filmed))
+  picture.draw(title, filmed, people.populate(yard, filmed), yard, plot_count)
 }
 
 fn report(exit_code: u8, message: Str) -> u8 {

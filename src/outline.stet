@@ -10,8 +10,9 @@ pub data Wall { path: Text, facing: Point }
 // The walls are drawn first, in order. A piece never tilts so far that its front is hidden.
 pub data Outline { walls: [Wall; 2], front: Text }
 
-pub fn outline(piece: Piece, view: View) -> Outline {
-  if piece.kind.is_ring { ring_outline(piece, view) } else { beam_outline(piece, view) }
+// `flooded` is how much of a ring's inner wall is hidden by the water that it lies around.
+pub fn outline(piece: Piece, view: View, flooded: F64 = 0.0) -> Outline {
+  if piece.kind.is_ring { ring_outline(piece, view, flooded) } else { beam_outline(piece, view) }
 }
 
 pub fn Outline.silhouette(self) -> Text { "{@walls[0].path}{@walls[1].path}{@front}" }
@@ -39,7 +40,7 @@ fn rectangle(view: View, center: Point, x: Point, y: Point) -> Text {
   view.polygon([center - x - y, center + x - y, center + x + y, center - x + y])
 }
 
-fn ring_outline(piece: Piece, view: View) -> Outline {
+fn ring_outline(piece: Piece, view: View, flooded: F64) -> Outline {
   through = piece.axes()[2]
   side = through.cross(view.toward).normalize() else panic("no view looks straight through a ring")
   near = side.cross(through)
@@ -47,8 +48,11 @@ fn ring_outline(piece: Piece, view: View) -> Outline {
   inner = outer - 1.0
   Outline {
     walls: [
-      Wall { path: ring_wall(view, front, side * inner, near * -inner), facing: near },
-      Wall { path: ring_wall(view, front, side * outer, near * outer), facing: near },
+      Wall {
+        path: ring_wall(view, front, through * flooded - front, side * inner, near * -inner),
+        facing: near,
+      },
+      Wall { path: ring_wall(view, front, -front, side * outer, near * outer), facing: near },
     ],
     front: circle(view, front, near * outer, side * outer)
       + circle(view, front, side * inner, near * inner),
@@ -56,9 +60,9 @@ fn ring_outline(piece: Piece, view: View) -> Outline {
 }
 
 // The half of a cylinder that runs from `side` through `bulge` to the other side.
-fn ring_wall(view: View, front: Point, side: Point, bulge: Point) -> Text {
+fn ring_wall(view: View, front: Point, back: Point, side: Point, bulge: Point) -> Text {
   "M{view.at(front + side)}{half_circle(view, front, side, bulge)}"
-    + "L{view.at(-front - side)}{half_circle(view, -front, -side, bulge)}Z"
+    + "L{view.at(back - side)}{half_circle(view, back, -side, bulge)}Z"
 }
 
 fn circle(view: View, center: Point, x: Point, y: Point) -> Text {

@@ -1,19 +1,23 @@
 // Puts the whole SVG together.
 import markup
 import vectors { vec2 }
+import ./courtyard { Courtyard }
+import ./drafting_table
 import ./figure
 import ./film { Film }
+import ./fixtures
 import ./keyframes { Keys }
 import ./layers { Bounds }
 import ./people { Person }
 import ./solid { Solid, Sweep }
-import ./view { number }
+import ./timber { Point }
+import ./view { camera, number }
 import ./woodwork
 
 // Something that moves: how it's drawn, and the space that it fills at each tick.
 data Thing { drawing: Html, shadow: Html, solids: List<Solid> }
 
-pub fn draw(title: Str, film: Film, people: [Person]) -> Text {
+pub fn draw(title: Str, film: Film, people: [Person], yard: Courtyard, plot_count: Int) -> Text {
   var things = film.tracks.map(track => {
     keys = Keys.of(track)
     Thing {
@@ -32,12 +36,8 @@ pub fn draw(title: Str, film: Film, people: [Person]) -> Text {
     })
   }
 
-  var bounds = Bounds.of(things[0].solids[0])
-  for thing in things {
-    for solid in thing.solids { bounds = bounds.union(Bounds.of(solid)) }
-  }
-
-  (corner, size) = (bounds.low - vec2(40.0, 40.0), bounds.high - bounds.low + vec2(80.0, 80.0))
+  frame = frame_around(things, drafting_table.landmarks(yard) + fixtures.landmarks(plot_count))
+  (corner, size) = (frame.low, frame.high - frame.low)
   var drawings = List<Html>()
   for index, thing in things { drawings.push("<g id='thing-{index}'>{thing.drawing}</g>\n") }
 
@@ -45,13 +45,29 @@ pub fn draw(title: Str, film: Film, people: [Person]) -> Text {
     <svg xmlns="http://www.w3.org/2000/svg" viewBox="{number(corner.x)} {number(corner.y)} {number(size.x)} {number(size.y)}">
     <title>{title}</title>
     <defs>
-    <filter id="soft"><feGaussianBlur stdDeviation="2.2"/></filter>
-    {woodwork.definitions()}{drawings}</defs>
-    <rect x="{number(corner.x)}" y="{number(corner.y)}" width="100%" height="100%" fill="#5d8079"/>
-    <g color="#0b1f24" fill="currentColor" opacity=".3" filter="url(#soft)">{things.map(thing => thing.shadow)}</g>
+    <filter id="soft"><feGaussianBlur stdDeviation="2.6"/></filter>
+    {drafting_table.definitions()}{fixtures.definitions()}{woodwork.definitions()}{drawings}</defs>
+    {drafting_table.draw(yard, plot_count)}
+    <g color="#0b1a2c" fill="currentColor" opacity=".36" filter="url(#soft)">{fixtures.shadows(plot_count)}{things.map(thing => thing.shadow)}</g>
+    {fixtures.draw(yard, plot_count)}
     {stack(things, film.duration)}</svg>
     """
   page.xml() + "\n"
+}
+
+// Takes in the landmarks, and everything that moves wherever it goes.
+fn frame_around(things: [Thing], landmarks: [Point]) -> Bounds {
+  var bounds = Bounds.of(things[0].solids[0])
+  for thing in things {
+    for solid in thing.solids { bounds = bounds.union(Bounds.of(solid)) }
+  }
+
+  for spot in landmarks.map(point => camera.spot(point)) {
+    bounds = bounds.union(Bounds { low: spot, high: spot })
+  }
+
+  margin = vec2(35.0, 35.0)
+  Bounds { low: bounds.low - margin, high: bounds.high + margin }
 }
 
 // SVG can't reorder its elements as it plays. So each thing is defined once and has a `use` in

@@ -1,9 +1,10 @@
 // Paints pieces as basswood.
 import markup
 import vectors { vec3 }
+import ./courtyard { water_level }
 import ./keyframes { Keys, recolor, reshape, transformed }
 import ./outline { outline }
-import ./solid { world_axes }
+import ./solid { Solid, world_axes }
 import ./timber { Kind, Piece, Point, depth }
 import ./view { camera, lamp, number }
 
@@ -40,8 +41,7 @@ fn attitudes(track: Keys<Piece>) -> Keys<Piece> {
 }
 
 pub fn draw(track: Keys<Piece>) -> Html {
-  turns = attitudes(track)
-  faces = if track.first().kind.is_ring { ring(turns) } else { beam(turns) }
+  faces = if track.first().kind.is_ring { ring(track) } else { beam(attitudes(track)) }
   wood: Html = "<g stroke='#a9854f' stroke-width='.4' stroke-linejoin='round'>{faces}</g>"
   transformed(:translate, track.map(piece => camera.at(piece.center)), wood)
 }
@@ -69,8 +69,13 @@ fn beam(turns: Keys<Piece>) -> Html {
   "{walls}<g transform='{plane}'>{transformed(:rotate, turns.map(piece => number(piece.spin)), front)}</g>"
 }
 
-fn ring(turns: Keys<Piece>) -> Html {
-  shapes = turns.map(piece => outline(piece, camera))
+// A ring is only ever flat and low when it's around its pond's water.
+fn flooded(piece: Piece) -> F64 {
+  if piece.tilt < 90.0 { 0.0 } else { max(water_level - Solid.of(piece).bottom(), 0.0) }
+}
+
+fn ring(track: Keys<Piece>) -> Html {
+  shapes = track.map(piece => outline(piece, camera, flooded(piece)))
   (inner, outer) =
     (shapes.map(shape => shape.walls[0].path), shapes.map(shape => shape.walls[1].path))
   front = shapes.map(shape => shape.front)

@@ -12,6 +12,8 @@ pub data Film {
   // Each piece's poses, from tick 0 to `duration`, which is tick 0 again.
   tracks: List<List<Piece>>,
   duration: Int,
+  // The beam that the viewer is invited to follow.
+  marked: Int,
 }
 
 // The loop begins and ends in the middle of the first word's rest.
@@ -38,7 +40,20 @@ pub fn choreograph(plan: Plan, seats: [Piece?]) -> Film {
     panic("the loop doesn't close")
   }
 
-  Film { tracks, duration }
+  Film { tracks, duration, marked: beam_to_follow(plan, tracks) }
+}
+
+// The long beam that's in the most words, and then the one that travels farthest.
+fn beam_to_follow(plan: Plan, tracks: [List<Piece>]) -> Int {
+  beams = List.filled_by(tracks.size, piece => piece).filter(piece => plan.kinds[piece] == :beam_11)
+  beams.max_by(piece => {
+    var distance = 0.0
+    for tick in 1..tracks[piece].size {
+      distance += (tracks[piece][tick].center - tracks[piece][tick - 1].center).length()
+    }
+
+    (plan.stages.count(stage => stage.places[piece] is not none), distance)
+  }) else panic("every vowel has a long beam")
 }
 
 fn seat_of(seats: [Piece?], piece: Int) -> Piece {

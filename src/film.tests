@@ -116,3 +116,10 @@ test "only the roof moves as ㄴ becomes ㄷ" {
   moving = film.tracks.filter(track => track.any(piece => piece != track[0]))
   expect moving.map(track => track[film.duration / 2].center) == [vec3(-3.5, 12.5, 0.0)]
 }
+
+test "the marked beam can be followed from building to building, and never sits one out" {
+  film = filmed(built_from(each("곰 문 날 달 바다 부두 마당 공원", "이 쀍 응")))
+  track = film.tracks[film.marked]
+  expect track.all(piece => piece.kind == :beam_11 and piece.center.z < street_depth)
+  expect track.any(piece => not piece.coincides(track[0]))
+}

@@ -18,10 +18,11 @@ import ./woodwork
 data Thing { drawing: Html, shadow: Html, solids: List<Solid> }
 
 pub fn draw(title: Str, film: Film, people: [Person], yard: Courtyard, plot_count: Int) -> Text {
-  var things = film.tracks.map(track => {
+  var things = List.filled_by(film.tracks.size, index => {
+    track = film.tracks[index]
     keys = Keys.of(track)
     Thing {
-      drawing: woodwork.draw(keys),
+      drawing: woodwork.draw(keys, is_marked: index == film.marked),
       shadow: woodwork.shadow(keys),
       solids: track.map(piece => Solid.of(piece)),
     }

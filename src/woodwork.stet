@@ -40,8 +40,9 @@ fn attitudes(track: Keys<Piece>) -> Keys<Piece> {
   track.map(piece => Piece { ..piece, center: vec3(0.0, 0.0, 0.0) })
 }
 
-pub fn draw(track: Keys<Piece>) -> Html {
-  faces = if track.first().kind.is_ring { ring(track) } else { beam(attitudes(track)) }
+// A marked beam has a red dot, which makes it easy to follow.
+pub fn draw(track: Keys<Piece>, is_marked: Bool) -> Html {
+  faces = if track.first().kind.is_ring { ring(track) } else { beam(attitudes(track), is_marked) }
   wood: Html = "<g stroke='#a9854f' stroke-width='.4' stroke-linejoin='round'>{faces}</g>"
   transformed(:translate, track.map(piece => camera.at(piece.center)), wood)
 }
@@ -52,7 +53,7 @@ pub fn shadow(track: Keys<Piece>) -> Html {
   transformed(:translate, track.map(piece => lamp.at(piece.center)), shape)
 }
 
-fn beam(turns: Keys<Piece>) -> Html {
+fn beam(turns: Keys<Piece>, is_marked: Bool) -> Html {
   shapes = turns.map(piece => outline(piece, camera))
   var walls = List<Html>()
   for side in 0..2 {
@@ -65,7 +66,8 @@ fn beam(turns: Keys<Piece>) -> Html {
 
   // Beams only turn in the plane of the letters, so the front can turn as a flat drawing.
   plane = camera.plane(world_axes[2] * (depth / 2.0), world_axes[0], world_axes[1])
-  front: Html = "<use href='#front-{Int(turns.first().kind)}'/>"
+  mark: Html = if is_marked { "<circle r='.36' fill='#d23f26' stroke='none'/>" } else { "" }
+  front: Html = "<use href='#front-{Int(turns.first().kind)}'/>{mark}"
   "{walls}<g transform='{plane}'>{transformed(:rotate, turns.map(piece => number(piece.spin)), front)}</g>"
 }
 

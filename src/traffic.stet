@@ -56,7 +56,7 @@ fn Track.hits(self, start: Int, other: Track) -> Bool {
 }
 
 // Moves begin at least this many ticks apart, so that the eye can pick each one up.
-const stagger = 3
+const stagger = 4
 
 pub type Traffic { tracks: List<Track>, move_count: Int = 0 }
 

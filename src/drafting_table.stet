@@ -126,7 +126,7 @@ fn tools(sheet: Sheet) -> Html {
     <path d="{box(0.0, 0.0, rule, 5.0)}" fill="#d9c59a"/><path d="{box(0.0, 1.6, rule, 3.4)}" fill="#b98d56"/>
     <path d="{marks}" stroke="#4a3620" stroke-width=".09"/>
     </g>
-    <path transform="translate({number(sheet.left - 14.0)} -22) rotate(7)" d="M0 0h21L0-21ZM3-3v-10.8L13.8-3Z" fill="#f2b45a" fill-rule="evenodd" fill-opacity=".4" stroke="#ffd99a" stroke-opacity=".8" stroke-width=".15"/>
+    <path transform="translate({number(sheet.left - 14.0)} -29) rotate(-4)" d="M0 0h21L0-21ZM3-3v-10.8L13.8-3Z" fill="#f2b45a" fill-rule="evenodd" fill-opacity=".4" stroke="#ffd99a" stroke-opacity=".8" stroke-width=".15"/>
     <g transform="translate({number(sheet.right - 7.5)} {number(sheet.front - 4.0)}) rotate(-72)">
     <path d="M.5.3 4 1.3h20V0H4Z" fill="#0b1a2c" opacity=".35"/>
     <path d="M0 0 3.5-.7v1.4Z" fill="#efd9ac"/><path d="M0 0 1.2-.24v.48Z" fill="#2b2b2e"/>

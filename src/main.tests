@@ -31,3 +31,11 @@ test "a file that can't be saved is reported" with scenarios {
     expect result.exit_code == 1 and result.stderr.contains("no such file or folder")
   })
 }
+
+test "with no words it uses its own, and quoted words are split at spaces" with scenarios {
+  with_tool(() => {
+    expect run_command("").stdout
+      .contains("<title>곰 → 문 → 날 → 달 → 바다 → 부두 → 마당 → 공원</title>")
+    expect run_command("'나 다'") == run_command("나 다")
+  })
+}

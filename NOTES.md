@@ -15,3 +15,16 @@
 5. What can turn, turns: ㅏ swings to ㅜ, ㄴ only gains a roof to become ㄷ, and 곰 turns over whole.
 6. Wood never passes through wood, the table or a person.
 7. Nobody is left sitting when their seat is taken away.
+
+## Other rules
+- Words are made of whole syllables. A lone letter such as ㅏ is refused, so write 아.
+- Spaces inside an argument separate words. Letters that are stored one by one are joined first.
+- One word makes a still model. A word that's repeated just rests longer.
+- The kit has beams 2, 3, 5 and 11 widths long, and two sizes of ring.
+- There's a plot for each syllable of the longest word. A shorter word takes the middle plots, or
+  those just left of the middle.
+- The clear panes that hold up the letters, the benches' feet and the ponds' water never move.
+- Bringing every piece home can mean that two like beams trade places. That's done where it's least
+  missed, and breaks up a turning letter or syllable only if every other way costs more.
+- Each word rests for 5.6 seconds. The loop starts in the middle of the first word's rest.
+- The same words always make the same file.

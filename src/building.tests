@@ -1,4 +1,5 @@
 import ./hangul
+import ./reader
 import ./solid { Solid, Sweep, world_axes }
 import ./timber { Point, rounding }
 
@@ -119,6 +120,26 @@ test "in every syllable, the letters stand apart in reading order, inside the pl
         expect if letter.role == earlier.role or is_standing { is_beside } else { is_below }
       }
     }
+  }
+}
+
+test "every syllable's building reads as that very character" {
+  for code in 0xAC00..=0xD7A3 {
+    text = "{Char.of(u32(code)) else panic("a syllable is a character")}"
+    expect reader.read_syllable(letters_of(text).flat_map(letter => letter.pieces)) == text
+  }
+}
+
+test "a building can't be read as its syllable once a large piece is missing, or it's mirrored" {
+  text = each("교", "틀", "쌀", "꽃", "훼", "읊")
+  pieces = letters_of(text).flat_map(letter => letter.pieces)
+  mirrored = pieces.map(piece => {
+    Piece { ..piece, center: Point { ..piece.center, x: -piece.center.x }, spin: -piece.spin }
+  })
+
+  expect reader.read_syllable(mirrored) != text
+  for missing in pieces.filter(piece => piece.kind == :beam_11 or piece.kind.is_ring) {
+    expect reader.read_syllable(pieces.filter(piece => piece != missing)) != text
   }
 }
 

@@ -21,9 +21,12 @@ pub fn built(words: [Word]) -> List<List<Slot>> {
 
 pub fn built_from(text: Str) -> List<List<Slot>> { built(hangul.read_words(text)) }
 
+pub fn plot_count_of(words: [List<Slot>]) -> Int {
+  words.map(word => word[word.size - 1].syllable + 1).max() else panic("there are no words")
+}
+
 pub fn yard_for(words: [List<Slot>]) -> Courtyard {
-  syllable_counts = words.map(word => word[word.size - 1].syllable + 1)
-  courtyard.lay_out(plan.for_words(words), syllable_counts.max() else 0)
+  courtyard.lay_out(plan.for_words(words), plot_count_of(words))
 }
 
 pub fn filmed(words: [List<Slot>]) -> Film {

@@ -1,0 +1,173 @@
+// Plays the SVG as a browser would, and says what's painted where. It only knows the part of SVG
+// that moving things are drawn with, and shares no code with what writes them.
+import vectors { vec2 }
+import ./view { Spot }
+
+// A path, a rectangle or a circle, with its points where the transforms put them.
+pub data Mark { tag: Text, points: List<Spot> }
+
+// `number` is the one in the thing's id.
+pub data Painted { number: Int, marks: List<Mark> }
+
+// The picture is looked at ten times a second.
+pub type Player { root: Element, by_id: Map<Text, Element>, pub readonly duration: Int }
+
+pub fn Player.new(svg: Str) -> Player {
+  root = parse(svg)
+  var by_id = Map<Text, Element>()
+  for element in root.child_where("defs").children {
+    if element.attributes.get("id") is some(id) { by_id["#{id}"] = element }
+  }
+
+  Player { root, by_id, duration: root.last_tick() }
+}
+
+// The pieces and people that are displayed, in the order that they're painted.
+pub fn Player.things(self, tick: Int) -> List<Painted> {
+  @root.children.filter_map(element => {
+    if element.tag != "use" or element.display(tick) == "none" { return none }
+    number = element.attribute("href").trim_prefix("#thing-").to_int() else panic("not a thing")
+    Painted { number, marks: @marks(element, tick) }
+  })
+}
+
+// What's in the blurred group, which has the trees' shadows and then each thing's.
+pub fn Player.shadows(self, tick: Int) -> List<List<Mark>> {
+  group = @root.children.first_where(element => element.attribute("filter") == "url(#soft)")
+    else panic("there are no shadows")
+  group.children.map(element => @marks(element, tick))
+}
+
+pub fn Player.is_in_frame(self, spot: Spot) -> Bool {
+  [left, top, width, height] = numbers(@root.attribute("viewBox")) else panic("there's no frame")
+  left < spot.x < left + width and top < spot.y < top + height
+}
+
+fn Player.marks(self, element: Element, tick: Int) -> List<Mark> {
+  var marks: List<Mark> = match element.tag {
+    "g" => element.children.flat_map(child => @marks(child, tick))
+    "use" => @marks(@by_id.get(element.attribute("href")) else panic("a link is broken"), tick)
+    else => [Mark { tag: element.tag, points: element.points(tick) }]
+  }
+
+  transform = element.attribute("transform").cut('(').0
+  if transform == "" { return marks }
+  amounts = element.numbers_at("transform", tick)
+  for edit mark in marks {
+    mark.points = mark.points.map(point => transformed(transform, amounts, point))
+  }
+
+  marks
+}
+
+fn transformed(kind: Str, amounts: [F64], point: Spot) -> Spot {
+  match (kind, amounts) {
+    ("translate", [x, y]) => point + vec2(x, y)
+    ("rotate", [angle]) => point.rotate(vec2(angle.to_radians().cos(), angle.to_radians().sin()))
+    ("matrix", [a, b, c, d, e, f]) => vec2(a, b) * point.x + vec2(c, d) * point.y + vec2(e, f)
+    else => panic("{kind} isn't known")
+  }
+}
+
+data Key { tick: Int, value: Text }
+
+// An element's animations are kept by the attribute that they change, and not among its children.
+type Element {
+  tag: Text,
+  attributes: Map<Text, Text>,
+  animations: Map<Text, List<Key>> = Map(),
+  children: List<Element> = [],
+}
+
+fn Element.attribute(self, name: Str) -> Str { @attributes.get(name) else "" }
+
+fn Element.child_where(self, tag: Str) -> read Element {
+  @children.first_where(child => child.tag == tag) else panic("there's no {tag}")
+}
+
+fn Element.last_tick(self) -> Int {
+  own = @animations.map((_, keys) => keys[keys.size - 1].tick)
+  (own + @children.map(child => child.last_tick())).max() else 0
+}
+
+fn Element.display(self, tick: Int) -> Str {
+  keys = @animations.get("display") else return @attribute("display")
+  keys[keys.partition_point(key => key.tick <= tick) - 1].value
+}
+
+// Between two keys, each number is blended in a straight line.
+fn Element.numbers_at(self, name: Str, tick: Int) -> List<F64> {
+  keys = @animations.get(name) else return numbers(@attribute(name))
+  at = keys.partition_point(key => key.tick <= tick) - 1
+  from = numbers(keys[at].value)
+  next = keys.get(at + 1) else return from
+  (to, share) = (numbers(next.value), F64(tick - keys[at].tick) / F64(next.tick - keys[at].tick))
+  List.filled_by(from.size, index => from[index] + (to[index] - from[index]) * share)
+}
+
+fn Element.points(self, tick: Int) -> List<Spot> {
+  if @tag == "path" {
+    return @numbers_at("d", tick).chunks(2).map(pair => vec2(pair[0], pair[1]))
+  }
+
+  if @tag != "rect" { return [vec2(0.0, 0.0)] }
+
+  [x, y, width, height] = ["x", "y", "width", "height"].flat_map(name => @numbers_at(name, tick))
+    else panic("a rectangle has no size")
+  [vec2(x, y), vec2(x + width, y), vec2(x + width, y + height), vec2(x, y + height)]
+}
+
+const separators = ascii_set_where(c => not (c is '0'..='9' | '.' | '-'))
+
+fn numbers(text: Str) -> List<F64> {
+  text.split_in(separators)
+    .filter(part => part != "")
+    .map(part => { part.to_float() else panic("{part} isn't a number") })
+}
+
+// test/playback.py gives the picture to a real XML parser, so this one takes it on trust.
+fn parse(svg: Str) -> Element {
+  var open: List<Element> = [Element { tag: "", attributes: Map() }]
+  for part in svg.split('<') {
+    (inside, some(_)) = part.cut('>') else continue
+    if not inside.starts_with("/") { open.push(start_tag(inside)) }
+    if not inside.starts_with("/") and not inside.ends_with("/") { continue }
+
+    closed = open.pop() else panic("nothing is open")
+    edit parent = open[open.size - 1]
+    if closed.tag.starts_with("animate") {
+      name = closed.attribute("attributeName")
+      if name == "transform" {
+        expect parent.attribute(name).starts_with(closed.attribute("type") + "(")
+      }
+
+      parent.animations[name] = keys_of(closed)
+    } else {
+      parent.children.push(closed)
+    }
+  }
+
+  open[0].child_where("svg")
+}
+
+fn start_tag(inside: Str) -> Element {
+  quoted = inside.replace("\"", "'")
+  (tag, rest) = quoted.cut(' ')
+  var attributes = Map<Text, Text>()
+  for pair in (rest else "").split('\'').list().chunks(2) {
+    if pair is [name, value] { attributes[name.trim().trim_suffix("=")] = value }
+  }
+
+  Element { tag, attributes }
+}
+
+fn keys_of(animation: Element) -> List<Key> {
+  ticks = numbers(animation.attribute("dur"))[0] * 10.0
+  (times, values) =
+    (numbers(animation.attribute("keyTimes")), animation.attribute("values").split(';').list())
+  List.filled_by(times.size, index => {
+    time = times[index] * ticks
+    expect (time - time.round()).abs() < 0.01
+    Key { tick: time.round().to_int() else panic("a time is finite"), value: values[index] }
+  })
+}

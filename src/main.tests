@@ -1,4 +1,10 @@
+import vectors { vec3 }
 import server/scenarios { CommandResult, read_file, run_command }
+import ./player { Mark, Painted, Player }
+import ./reader
+import ./samples { Spellings, words_of }
+import ./timber { Kind, Piece, Point, depth }
+import ./view { Spot, camera }
 
 fn with_tool(scene: fn()) { scenarios.run(main, autostart: false, scene) }
 
@@ -37,5 +43,91 @@ test "with no words it uses its own, and quoted words are split at spaces" with 
     expect run_command("").stdout
       .contains("<title>곰 → 문 → 날 → 달 → 바다 → 부두 → 마당 → 공원</title>")
     expect run_command("'나 다'") == run_command("나 다")
+  })
+}
+
+// Where a spot in the picture would be, if it were on the front of a letter.
+fn on_facade(spot: Spot) -> Point {
+  (x, y) = (camera.spot(vec3(1.0, 0.0, 0.0)), camera.spot(vec3(0.0, 1.0, 0.0)))
+  offset = spot - camera.spot(vec3(0.0, 0.0, depth / 2.0))
+  vec3(offset.cross(y), x.cross(offset), 0.0) / x.cross(y)
+}
+
+// Measures the front of a beam or a ring. Whatever is in the courtyard looks lower than the
+// buildings' ground, and is left out.
+fn standing_piece(marks: [Mark]) -> Piece? {
+  is_ring = marks[2].tag == "path"
+  front = marks[2].points.map(on_facade)
+  (center, across) = if is_ring {
+    ((front[0] + front[6]) / 2.0, front[6] - front[0])
+  } else {
+    ((front[0] + front[2]) / 2.0, front[1] - front[0])
+  }
+
+  if center.y < 0.0 { return none }
+  kind = Kind.all.first_where(
+    candidate => candidate.is_ring == is_ring and candidate.length.is_near(across.length(), 0.05)
+  ) else panic("no piece of the kit has this size")
+  Piece { kind, center, spin: across.y.atan2(across.x).to_degrees() }
+}
+
+// Wood has a front after its two walls, where a person has a trunk.
+fn is_wood(thing: Painted) -> Bool { thing.marks[2].points.size > 2 }
+
+fn timber_at(player: Player, tick: Int) -> List<Painted> {
+  player.things(tick).filter(is_wood).sorted_by(thing => thing.number)
+}
+
+// Watches one loop, and reads the timber each time that it has stood still for half a second.
+fn watch(svg: Str, plot_count: Int) -> List<Text> {
+  player = Player(svg)
+  var seen = List<Text>(), previous = timber_at(player, 0), still_ticks = 0
+  for tick in 1..=max(player.duration, 5) {
+    now = timber_at(player, tick)
+    still_ticks = if now == previous { still_ticks + 1 } else { 0 }
+    if still_ticks == 5 {
+      seen.push(reader.read_word(now.filter_map(thing => standing_piece(thing.marks)), plot_count))
+    }
+
+    previous = now
+  }
+
+  seen
+}
+
+// The loop comes back to the first word, and a repeated word only rests longer.
+fn check_spells(arguments: Str, words: [Text]) {
+  var expected = words + [words[0]]
+  expected.dedup()
+  plot_count = words.map(word => word.char_count()).max() else panic("there are no words")
+  with_tool(() => {
+    expect watch(run_command(arguments).stdout, plot_count) == expected
+  })
+}
+
+test "the SVG spells the words in the order that they were given" (spellings: Spellings)
+    with scenarios {
+  set_time_limit(120s)
+  words = words_of(spellings).map(word => word.text)
+  check_spells(words.join(" "), words)
+}
+
+test "so it does with slanting legs, rings, repeats and words of different lengths" with scenarios {
+  text = each("교 규 틀", "꽃 쌀 좋 읊", "곰", "날 날 달", "이 대한민국 학교")
+  check_spells(text, text.words().map(word => "{word}"))
+}
+
+test "with no words, the SVG spells its own" with scenarios {
+  check_spells("", ["곰", "문", "날", "달", "바다", "부두", "마당", "공원"])
+}
+
+test "in the SVG, someone moves aside for the roof of ㄷ while two others stand by" with scenarios {
+  with_tool(() => {
+    player = Player(run_command("나 다").stdout)
+    [before, after] = [0, player.duration / 2].map(tick => {
+      player.things(tick).filter(thing => not is_wood(thing))
+    }) else panic("there are two ticks")
+
+    expect before.size == 3 and after.count(person => before.has(person)) == 2
   })
 }

@@ -11,7 +11,12 @@ pub type Spelling = List<Syllable> where 1 <= it.size <= 3
 pub type Spellings = List<Spelling> where 1 <= it.size <= 4
 
 pub fn words_of(spellings: Spellings) -> List<Word> {
-  spellings.map(syllables => Word { text: "", syllables })
+  spellings.map(syllables => Word { text: syllables.map(text_of).join(""), syllables })
+}
+
+fn text_of(syllable: Syllable) -> Text {
+  index = (syllable.initial_index * 21 + syllable.vowel_index) * 28 + syllable.final_index
+  "{Char.of(u32(0xAC00 + index)) else panic("a syllable is a character")}"
 }
 
 pub fn built(words: [Word]) -> List<List<Slot>> {

@@ -12,19 +12,28 @@
 2. No piece appears, vanishes or changes size.
 3. No piece is fetched from the courtyard while one like it could have been reused.
 4. When the loop closes, every piece is back in its own first place, and nothing jumps.
-5. What can turn, turns: ㅏ swings to ㅜ, ㄴ only gains a roof to become ㄷ, and 곰 turns over whole.
+5. When a word differs from the next in just one of these ways, the change is a *showpiece*, and the
+   word's other syllables stand still:
+   - One ㅏ becomes ㅜ. Its stem and branch swing a quarter turn clockwise, as one body.
+   - One ㄴ, an initial or a lone final, becomes ㄷ. Only the roof moves, and it's from the courtyard.
+   - One 곰 becomes 문. It turns over whole.
+   - The word is repeated. Nothing moves, so it just rests longer.
+
+   Rules 3 and 4 come first in one case: an unbroken run of showpieces with two or more swings in
+   it, counting round the loop, such as `삭각 숙각 숙국`. There two like beams may trade places.
 6. Wood never passes through wood, the table or a person.
 7. Nobody is left sitting when their seat is taken away.
 
 ## Other rules
 - Words are made of whole syllables. A lone letter such as ㅏ is refused, so write 아.
 - Spaces inside an argument separate words. Letters that are stored one by one are joined first.
-- One word makes a still model. A word that's repeated just rests longer.
+- One word makes a still model.
 - The kit has beams 2, 3, 5 and 11 widths long, and two sizes of ring.
 - There's a plot for each syllable of the longest word. A shorter word takes the middle plots, or
   those just left of the middle.
 - The clear panes that hold up the letters, the benches' feet and the ponds' water never move.
-- Bringing every piece home can mean that two like beams trade places. That's done where it's least
-  missed, and breaks up a turning letter or syllable only if every other way costs more.
+- In a change that isn't a showpiece, such as 바다 to 부두 or ㅜ back to ㅏ, letters and syllables
+  usually move whole too. But bringing every piece home can mean that two like beams trade places,
+  which may break one up. That's done where it's least missed.
 - Each word rests for 5.6 seconds. The loop starts in the middle of the first word's rest.
 - The same words always make the same file.

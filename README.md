@@ -31,7 +31,8 @@ picture can't be saved. The default loop lasts about two minutes and takes 1.3 M
   reading order, with the final on the ground, and no two syllables are built alike. The letters' shapes
   were judged by eye, and two syllables are compared with drawings.
 - Exactly the least possible number of pieces is fetched.
-- 곰 turns over whole, ㅏ swings to ㅜ, and ㄴ only gains a roof.
+- Where it's the only difference between two words, 곰 turns over whole, ㅏ swings to ㅜ, and ㄴ only
+  gains a roof. Rule 5 in NOTES.md has the one exception.
 - Nothing jumps, and wood doesn't pass through wood, the table or a person.
 - People are up a second or more before their seat moves.
 - In the SVG itself, each piece is shown exactly once at all times, and every animation ends as it
@@ -42,6 +43,6 @@ picture can't be saved. The default loop lasts about two minutes and takes 1.3 M
 | Job | Modules |
 |-|-|
 | Words into wooden letters | hangul, timber, letters, building |
-| Which piece goes where | links, plan, courtyard |
+| Which piece goes where | links, showpiece, plan, courtyard |
 | How and when it gets there | solid, routes, traffic, film, people |
 | The SVG | view, outline, layers, keyframes, woodwork, figure, fixtures, drafting_table, picture |

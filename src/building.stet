@@ -140,7 +140,7 @@ pub fn plot_x(plot: Int, plot_count: Int) -> F64 {
 }
 
 // A place that a piece fills in a word, with the numbers of its syllable and letter in that word.
-pub data Slot { piece: Piece, syllable: Int, letter: Int, role: Role }
+pub data Slot { piece: Piece, syllable: Int, letter: Int, role: Role, spelling: Syllable }
 
 // Builds the word on the middle plots of the row.
 pub fn slots_of(word: Word, plot_count: Int) -> List<Slot> {
@@ -152,7 +152,13 @@ pub fn slots_of(word: Word, plot_count: Int) -> List<Slot> {
     offset = vec3(plot_x(first_plot + index, plot_count), 0.0, 0.0)
     for built in build(syllable) {
       for piece in built.pieces {
-        slots.push(Slot { piece: piece.moved(offset), syllable: index, letter, role: built.role })
+        slots.push(Slot {
+          piece: piece.moved(offset),
+          syllable: index,
+          letter,
+          role: built.role,
+          spelling: syllable,
+        })
       }
 
       letter += 1

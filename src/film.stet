@@ -12,6 +12,8 @@ pub data Film {
   // Each piece's poses, from tick 0 to `duration`, which is tick 0 again.
   tracks: List<List<Piece>>,
   duration: Int,
+  // The tick in the middle of each word's rest, and then the first word's again.
+  rests: List<Int>,
   // The beam that the viewer is invited to follow.
   marked: Int,
 }
@@ -23,7 +25,7 @@ pub fn choreograph(plan: Plan, seats: [Piece?]) -> Film {
     first
   })
 
-  var duration = 0
+  var duration = 0, rests: List<Int> = [0]
   for word in 0..plan.stages.size {
     traffic = remodel(plan, word, seats, tracks.map(track => track[duration]))
     ticks = traffic.duration() + rest_ticks
@@ -34,13 +36,14 @@ pub fn choreograph(plan: Plan, seats: [Piece?]) -> Film {
     }
 
     duration += ticks
+    rests.push(duration)
   }
 
   if not tracks.all(track => track[duration].coincides(track[0])) {
     panic("the loop doesn't close")
   }
 
-  Film { tracks, duration, marked: beam_to_follow(plan, tracks) }
+  Film { tracks, duration, rests, marked: beam_to_follow(plan, tracks) }
 }
 
 // The long beam that's in the most words, and then the one that travels farthest.

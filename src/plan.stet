@@ -5,6 +5,7 @@
 // least missed.
 import ./building { Slot }
 import ./links { Assembly }
+import ./showpiece
 import ./timber { Kind, Piece }
 
 // Pieces that move as one, by their numbers.
@@ -47,9 +48,19 @@ fn berths_of(word: [Slot], words: [List<Slot>]) -> List<Berth> {
 // Where the piece in a berth goes for the next word, and the assembly that it goes with.
 data Exit { to: Int, assembly: Int? = none }
 
-data Change { berths: List<Berth>, exits: List<Exit>, assemblies: List<Assembly> }
+data Change {
+  berths: List<Berth>,
+  exits: List<Exit>,
+  assemblies: List<Assembly>,
+  is_showpiece: Bool,
+}
 
-fn change_between(from: [Berth], to: [Berth], take assemblies: List<Assembly>) -> Change {
+fn change_between(
+  from: [Berth],
+  to: [Berth],
+  take assemblies: List<Assembly>,
+  is_showpiece: Bool,
+) -> Change {
   var linked = Map<Int, Exit>(), is_filled = List.filled(to.size, false)
   for number, assembly in assemblies {
     for link in assembly.links {
@@ -72,7 +83,7 @@ fn change_between(from: [Berth], to: [Berth], take assemblies: List<Assembly>) -
     exits.push(Exit { to: free })
   }
 
-  Change { berths: copy from, exits, assemblies }
+  Change { berths: copy from, exits, assemblies, is_showpiece }
 }
 
 // Returns the berth that a piece has in each word, and then the one that it comes round to.
@@ -93,7 +104,7 @@ fn tangle(changes: [Change], first_berth: Int) -> List<List<Int>> {
 }
 
 // The pieces in two berths of a word trade destinations. This splits their tangle in two.
-data Exchange { word: Int, a: Int, b: Int, loss: F64 }
+data Exchange { word: Int, a: Int, b: Int, spoils_showpiece: Bool, loss: F64 }
 
 fn cheapest_exchange(changes: [Change], journeys: [List<Int>]) -> Exchange {
   var allowed = List<Exchange>()
@@ -102,13 +113,21 @@ fn cheapest_exchange(changes: [Change], journeys: [List<Int>]) -> Exchange {
     for index, first in journeys {
       for second in journeys[..index] {
         (a, b) = (first[word], second[word])
-        if change.loss(a, b, next) is some(loss) { allowed.push(Exchange { word, a, b, loss }) }
+        loss = change.loss(a, b, next) else continue
+        spoils_showpiece =
+          change.is_showpiece and (change.reuses(a, next) or change.reuses(b, next))
+        allowed.push(Exchange { word, a, b, spoils_showpiece, loss })
       }
     }
   }
 
   // Some word uses every piece of the kind. Nothing can be fetched as it changes into the next.
-  allowed.min_by(exchange => exchange.loss) else panic("the fullest word allows any exchange")
+  allowed.min_by(exchange => (exchange.spoils_showpiece, exchange.loss))
+    else panic("the fullest word allows any exchange")
+}
+
+fn Change.reuses(self, berth: Int, next: [Berth]) -> Bool {
+  @berths[berth].piece is not none and next[@exits[berth].to].piece is not none
 }
 
 // Returns what an exchange would cost, or none if it would retire one piece and fetch another.
@@ -147,7 +166,9 @@ pub fn for_words(words: [List<Slot>]) -> Plan {
   var changes = List<Change>()
   for index, word in words {
     next = (index + 1) % words.size
-    changes.push(change_between(berths[index], berths[next], links.between(word, words[next])))
+    assemblies = links.between(word, words[next])
+    is_showpiece = showpiece.is_between(word, words[next])
+    changes.push(change_between(berths[index], berths[next], assemblies, is_showpiece))
   }
 
   // A piece's number is its berth in the first word.

@@ -3,6 +3,7 @@
 // Linking each word to the next isn't enough for that, since two like beams may come round in each
 // other's places. So the plan exchanges their destinations somewhere along the way, where it's
 // least missed.
+import ./berths { Berth, Exit, exits_between }
 import ./building { Slot }
 import ./links { Assembly }
 import ./showpiece
@@ -21,33 +22,6 @@ pub data Stage {
 // There's a stage for each word, and the first follows the last.
 pub data Plan { kinds: List<Kind>, stages: List<Stage> }
 
-// How many pieces of a kind the model has.
-fn stock(words: [List<Slot>], kind: Kind) -> Int {
-  // There are enough for every word.
-  claim every word in words { word.count(slot => slot.piece.kind == kind) <= result }
-
-  // There are no more than some word needs all at once.
-  claim result == 0 or any word in words { word.count(slot => slot.piece.kind == kind) == result }
-
-  words.map(word => word.count(slot => slot.piece.kind == kind)).max() else 0
-}
-
-// A word has a berth for every piece of the model: first its own slots, then the courtyard.
-data Berth { kind: Kind, piece: Piece? }
-
-fn berths_of(word: [Slot], words: [List<Slot>]) -> List<Berth> {
-  var berths = word.map(slot => Berth { kind: slot.piece.kind, piece: slot.piece })
-  for kind in Kind.all {
-    spares = stock(words, kind) - word.count(slot => slot.piece.kind == kind)
-    berths.grow_by(spares, Berth { kind, piece: none })
-  }
-
-  berths
-}
-
-// Where the piece in a berth goes for the next word, and the assembly that it goes with.
-data Exit { to: Int, assembly: Int? = none }
-
 data Change {
   berths: List<Berth>,
   exits: List<Exit>,
@@ -55,42 +29,11 @@ data Change {
   is_showpiece: Bool,
 }
 
-fn change_between(
-  from: [Berth],
-  to: [Berth],
-  take assemblies: List<Assembly>,
-  is_showpiece: Bool,
-) -> Change {
-  var linked = Map<Int, Exit>(), is_filled = List.filled(to.size, false)
-  for number, assembly in assemblies {
-    for link in assembly.links {
-      linked[link.from] = Exit { to: link.to, assembly: number }
-      is_filled[link.to] = true
-    }
-  }
-
-  // What isn't linked is going to the courtyard, coming from it or staying there.
-  var exits = List<Exit>()
-  for index, berth in from {
-    if linked.get(index) is some(exit) {
-      exits.push(exit)
-      continue
-    }
-
-    var free = 0
-    while is_filled[free] or to[free].kind != berth.kind { free += 1 }
-    is_filled[free] = true
-    exits.push(Exit { to: free })
-  }
-
-  Change { berths: copy from, exits, assemblies, is_showpiece }
-}
-
 // Returns the berth that a piece has in each word, and then the one that it comes round to.
 fn journey(changes: [Change], first_berth: Int) -> List<Int> {
-  var berths: List<Int> = [first_berth]
-  for word, change in changes { berths.push(change.exits[berths[word]].to) }
-  berths
+  var stops: List<Int> = [first_berth]
+  for word, change in changes { stops.push(change.exits[stops[word]].to) }
+  stops
 }
 
 // Returns the journeys of the pieces that come round in one another's places, beginning with this.
@@ -162,18 +105,19 @@ pub fn for_words(words: [List<Slot>]) -> Plan {
   require not words.is_empty()
   claim result.is_thrifty()
 
-  berths = words.map(word => berths_of(word, words))
+  by_word = berths.for_words(words)
   var changes = List<Change>()
   for index, word in words {
     next = (index + 1) % words.size
     assemblies = links.between(word, words[next])
+    exits = exits_between(by_word[index], by_word[next], assemblies)
     is_showpiece = showpiece.is_between(word, words[next])
-    changes.push(change_between(berths[index], berths[next], assemblies, is_showpiece))
+    changes.push(Change { berths: by_word[index], exits, assemblies, is_showpiece })
   }
 
   // A piece's number is its berth in the first word.
   var journeys = List<List<Int>>()
-  for piece in 0..berths[0].size {
+  for piece in 0..by_word[0].size {
     while journey(changes, piece)[changes.size] != piece {
       Exchange { word, a, b, .. } = cheapest_exchange(changes, tangle(changes, piece))
       edit exits = changes[word].exits
@@ -186,17 +130,17 @@ pub fn for_words(words: [List<Slot>]) -> Plan {
   }
 
   stages = List.filled_by(words.size, word => stage_of(changes, word, journeys))
-  plan = Plan { kinds: berths[0].map(berth => berth.kind), stages }
+  plan = Plan { kinds: by_word[0].map(berth => berth.kind), stages }
   if not plan.is_thrifty() { panic("the plan fetches timber that it doesn't need") }
   plan
 }
 
 fn stage_of(changes: [Change], word: Int, journeys: [List<Int>]) -> Stage {
   (change, next) = (changes[word], changes[(word + 1) % changes.size])
-  places = journeys.map(berths => change.berths[berths[word]].piece)
+  places = journeys.map(stops => change.berths[stops[word]].piece)
   var shifts = change.assemblies.map(assembly => Shift { pieces: [], turn: assembly.turn })
-  for piece, berths in journeys {
-    exit = change.exits[berths[word]]
+  for piece, stops in journeys {
+    exit = change.exits[stops[word]]
     if exit.assembly is some(number) {
       shifts[number].pieces.push(piece)
     } else if places[piece] is some(from) and next.berths[exit.to].piece is some(to) {

@@ -107,6 +107,10 @@ pub fn for_words(words: [List<Slot>]) -> List<List<Berth>> {
 // Where a piece goes for the next word, and the number of the assembly that it goes with.
 pub data Exit { to: Int, assembly: Int? = none }
 
+pub spec fn Exit.is_among(self, assemblies: [Assembly]) -> Bool {
+  if @assembly is some(number) { 0 <= number < assemblies.size } else { true }
+}
+
 // Whether piece a is retired to the courtyard while b, which is like it, is fetched from there.
 pub spec fn is_wasteful(a_from: Berth, a_to: Berth, b_from: Berth, b_to: Berth) -> Bool {
   a_from.kind == b_from.kind
@@ -138,6 +142,9 @@ pub fn exits_between(from: [Berth], to: [Berth], assemblies: [Assembly]) -> List
     every b, second in result { a == b or first.to != second.to }
   }
 
+  claim every exit in result { exit.is_among(assemblies) }
+
+  // None is fetched while one like it is retired.
   claim every a, first in result {
     every b, second in result {
       not is_wasteful(from[a], to[first.to], from[b], to[second.to])
@@ -150,9 +157,11 @@ pub fn exits_between(from: [Berth], to: [Berth], assemblies: [Assembly]) -> List
   var free: List<Kind?> = to.map(berth => some(berth.kind))
   var exits = List.filled(from.size, Exit { to: 0 })
   for number, assembly in assemblies {
+    invariant every exit in exits { exit.is_among(assemblies) }
     invariant is_under_way(from, to, waiting, free, exits) and only_reuses(from, to, waiting, exits)
 
     for link in assembly.links {
+      invariant every exit in exits { exit.is_among(assemblies) }
       invariant is_under_way(from, to, waiting, free, exits)
         and only_reuses(from, to, waiting, exits)
 
@@ -168,6 +177,7 @@ pub fn exits_between(from: [Berth], to: [Berth], assemblies: [Assembly]) -> List
   // The rest take the first free berth. Slots come first in both words, so nothing goes to the
   // courtyard or comes from it while it could be spared the trip.
   for at in 0..from.size {
+    invariant every exit in exits { exit.is_among(assemblies) }
     invariant is_under_way(from, to, waiting, free, exits)
       and wastes_nothing(from, to, waiting, free, exits)
     invariant every done in 0..at { waiting[done] is none }

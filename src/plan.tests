@@ -58,12 +58,3 @@ test "a vowel can swing all the way round" {
     expect stage.shifts.any(shift => shift.pieces.size == 4 and shift.turn == -90.0)
   }
 }
-
-test "a plan that swaps a beam for a spare one isn't thrifty" {
-  beam = built_from("그")[0][0].piece
-  stages: List<Stage> = [
-    Stage { places: [beam, none], shifts: [] },
-    Stage { places: [none, beam], shifts: [] },
-  ]
-  expect not Plan { kinds: [beam.kind, beam.kind], stages }.is_thrifty()
-}

@@ -1,6 +1,6 @@
 // Turns a plan into every piece's pose at every tick of the loop.
-import ./plan { Plan, Shift }
-import ./routes
+import ./plan { Plan, Shift, Stage, is_shifted }
+import ./routes { Route, ends_at }
 import ./solid { Solid, Sweep }
 import ./timber { Piece }
 import ./traffic { Traffic }
@@ -20,30 +20,117 @@ pub data Film {
 
 // The loop begins and ends in the middle of the first word's rest.
 pub fn choreograph(plan: Plan, seats: [Piece?]) -> Film {
-  var tracks = List.filled_by(plan.kinds.size, piece => {
-    first: List<Piece> = [plan.stages[0].places[piece] else seat_of(seats, piece)]
-    first
-  })
+  proved require plan.shifts_all()
 
+  // Every piece has a pose at every tick, and ends the loop where it began.
+  claim result.tracks.size == plan.kinds.size
+  claim every track in result.tracks {
+    track.size == result.duration + 1 and track[result.duration].is_at(track[0])
+  }
+
+  // The words rest in turn, each with every piece where the plan has it.
+  claim result.rests.size == plan.stages.size + 1
+  claim are_rests(result.rests, result.duration)
+  claim every word, stage in plan.stages { shows(result.tracks, result.rests[word], stage, seats) }
+
+  homes = places_in(plan.stages[0], seats, plan.kinds.size)
+  var tracks = homes.map(home => List.filled(1, home))
   var duration = 0, rests: List<Int> = [0]
   for word in 0..plan.stages.size {
-    traffic = remodel(plan, word, seats, tracks.map(track => track[duration]))
-    ticks = traffic.duration() + rest_ticks
-    for piece in 0..tracks.size {
-      for tick in 1..=ticks {
-        tracks[piece].push(traffic.piece_at(piece, max(tick - rest_ticks / 2, 0)))
-      }
+    invariant tracks.size == homes.size and rests.size == word + 1 and are_rests(rests, duration)
+    invariant every piece, track in tracks {
+      track.size == duration + 1 and identical(track[0], homes[piece])
     }
 
-    duration += ticks
+    invariant shows(tracks, duration, plan.stages[word % plan.stages.size], seats)
+    invariant every done in 0..word { shows(tracks, rests[done], plan.stages[done], seats) }
+
+    prove shows(tracks, duration, plan.stages[word], seats)
+    goals = places_in(plan.after(word), seats, plan.kinds.size)
+    traffic = remodel(plan, word, goals, tracks.map(track => track[duration]))
+    spec before = tracks
+    duration += record(edit tracks, traffic)
+    prove every done in 0..=word { shows(tracks, rests[done], plan.stages[done], seats) } by {
+      prove shows(before, rests[done], plan.stages[done], seats)
+    }
+
+    prove every piece in 0..goals.size {
+      has_arrived(traffic, piece, goals) and tracks[piece][duration].is_at(goals[piece])
+    }
+
     rests.push(duration)
   }
 
-  if not tracks.all(track => track[duration].coincides(track[0])) {
-    panic("the loop doesn't close")
+  Film { tracks, duration, rests, marked: beam_to_follow(plan, tracks) }
+}
+
+// The ticks rise from the start of the loop to its end.
+pub spec fn are_rests(rests: [Int], duration: Int) -> Bool {
+  rests.size > 0
+    and rests[0] == 0
+    and rests[rests.size - 1] == duration
+    and every tick in rests { 0 <= tick <= duration }
+    and every at in 1..rests.size { rests[at - 1] < rests[at] }
+}
+
+// Whether each piece is in its place in the word at this tick, or else on its seat.
+pub spec fn shows(tracks: [List<Piece>], tick: Int, stage: Stage, seats: [Piece?]) -> Bool {
+  every piece, track in tracks {
+    0 <= tick < track.size
+      and place_of(piece, stage, seats) is some(place)
+      and track[tick].is_at(place)
+  }
+}
+
+pub spec fn place_of(piece: Int, stage: Stage, seats: [Piece?]) -> Piece? {
+  if stage.is_using(piece) {
+    stage.places[piece]
+  } else if 0 <= piece < seats.size {
+    seats[piece]
+  } else {
+    none
+  }
+}
+
+fn places_in(stage: Stage, seats: [Piece?], count: Int) -> List<Piece> {
+  claim result.size == count
+  claim every piece, place in result { identical(place_of(piece, stage, seats), some(place)) }
+
+  List.filled_by(
+    count,
+    piece => stage.places[piece] else seats[piece] else panic("a spare piece has a seat"),
+  )
+}
+
+// Adds the moves to the tracks, with half a rest before and after. Returns how many ticks that is.
+fn record(edit tracks: List<List<Piece>>, traffic: Traffic) -> Int {
+  proved require tracks.size == traffic.ends().size
+  claim result > 0 and tracks.size == old tracks.size
+  claim every piece, track in tracks {
+    track.size == (old tracks)[piece].size + result
+      and identical(track[..track.size - result], (old tracks)[piece])
+      and identical(track[track.size - 1], traffic.ends()[piece])
   }
 
-  Film { tracks, duration, rests, marked: beam_to_follow(plan, tracks) }
+  ticks = traffic.duration() + rest_ticks
+  for piece in 0..tracks.size {
+    invariant tracks.size == old tracks.size
+    invariant every other, track in tracks {
+      if other < piece {
+        track.size == (old tracks)[other].size + ticks
+          and identical(track[..track.size - ticks], (old tracks)[other])
+          and identical(track[track.size - 1], traffic.ends()[other])
+      } else {
+        identical(track, (old tracks)[other])
+      }
+    }
+
+    tracks[piece].append(
+      List.filled_by(ticks, tick => traffic.piece_at(piece, max(tick + 1 - rest_ticks / 2, 0)))
+    )
+  }
+
+  ticks
 }
 
 // The long beam that's in the most words, and then the one that travels farthest.
@@ -59,68 +146,146 @@ fn beam_to_follow(plan: Plan, tracks: [List<Piece>]) -> Int {
   }) else panic("every vowel has a long beam")
 }
 
-fn seat_of(seats: [Piece?], piece: Int) -> Piece {
-  seats[piece] else panic("a spare piece has a seat")
-}
-
 // Spares are cleared away, the reused pieces move, and new timber fills the gaps. In that order
 // each move has a clear route, though most needn't wait for the ones before.
-fn remodel(plan: Plan, word: Int, seats: [Piece?], pieces: [Piece]) -> Traffic {
-  (from, to) = (plan.stages[word].places, plan.after(word).places)
+fn remodel(plan: Plan, word: Int, goals: [Piece], pieces: [Piece]) -> Traffic {
+  proved require plan.shifts_all(), 0 <= word < plan.stages.size
+  proved require goals.size == plan.kinds.size, pieces.size == goals.size
+  proved require every piece, goal in goals {
+    plan.stages[word].is_using(piece)
+      or plan.after(word).is_using(piece)
+      or pieces[piece].is_at(goal)
+  }
+
+  claim result.ends().size == goals.size
+  claim every piece in 0..goals.size { has_arrived(result, piece, goals) }
+
+  (from, to) = (plan.stages[word], plan.after(word))
   numbers = List.filled_by(pieces.size, piece => piece)
   var traffic = Traffic.new(pieces)
 
   // Buildings come down from the top, and go up from the ground.
-  retired = numbers.filter(piece => from[piece] is not none and to[piece] is none)
-  for piece in retired.sorted_by(piece => -pieces[piece].center.y) {
-    traffic.send([piece], [routes.retire(pieces[piece], seat_of(seats, piece))])
+  retired = numbers
+    .filter(piece => from.is_using(piece) and not to.is_using(piece))
+    .sorted_by(piece => -pieces[piece].center.y)
+  prove every piece in 0..goals.size {
+    numbers[piece] == piece
+      and (retired.has(piece) or to.is_using(piece) or has_arrived(traffic, piece, goals))
   }
 
-  shift_all(edit traffic, plan.stages[word].shifts, to)
+  for at, piece in retired {
+    invariant traffic.ends().size == goals.size
+    invariant every other in 0..goals.size {
+      retired[at..].has(other) or to.is_using(other) or has_arrived(traffic, other, goals)
+    }
 
-  fetched = numbers.filter(piece => from[piece] is none and to[piece] is not none)
-  for piece in fetched.sorted_by(piece => goal_of(to, piece).center.y) {
-    traffic.send([piece], [routes.fetch(pieces[piece], goal_of(to, piece))])
+    deliver(edit traffic, [piece], proof_only(goals), [routes.retire(pieces[piece], goals[piece])])
+  }
+
+  shift_all(edit traffic, from.shifts, goals)
+
+  fetched = numbers
+    .filter(piece => not from.is_using(piece) and to.is_using(piece))
+    .sorted_by(piece => goals[piece].center.y)
+  prove every piece in 0..goals.size {
+    numbers[piece] == piece and (fetched.has(piece) or has_arrived(traffic, piece, goals))
+  }
+
+  for at, piece in fetched {
+    invariant traffic.ends().size == goals.size
+    invariant every other in 0..goals.size {
+      fetched[at..].has(other) or has_arrived(traffic, other, goals)
+    }
+
+    deliver(edit traffic, [piece], proof_only(goals), [routes.fetch(pieces[piece], goals[piece])])
   }
 
   traffic
 }
 
-fn goal_of(places: [Piece?], piece: Int) -> Piece {
-  places[piece] else panic("the next word uses the piece")
+spec fn has_arrived(traffic: Traffic, piece: Int, goals: [Piece]) -> Bool {
+  0 <= piece < goals.size
+    and goals.size == traffic.ends().size
+    and traffic.ends()[piece].is_at(goals[piece])
 }
 
-fn shift_all(edit traffic: Traffic, shifts: [Shift], to: [Piece?]) {
+// Sends the pieces by one of the routes to their goals.
+fn deliver(edit traffic: Traffic, pieces: [Int], goals: ProofOnly<List<Piece>>, choices: [Route]) {
+  proved require traffic.ends().size == goals.size
+  proved require every piece in pieces { 0 <= piece < goals.size }
+  proved require every route in choices { ends_at(route, pieces.map(piece => goals[piece])) }
+  claim traffic.ends().size == goals.size
+  claim every piece in 0..goals.size {
+    if pieces.has(piece) or has_arrived(old traffic, piece, goals) {
+      has_arrived(traffic, piece, goals)
+    }
+  }
+
+  traffic.send(pieces, choices)
+}
+
+fn shift_all(edit traffic: Traffic, shifts: [Shift], goals: [Piece]) {
+  proved require traffic.ends().size == goals.size
+  claim traffic.ends().size == goals.size
+  claim every piece in 0..goals.size {
+    if is_shifted(piece, shifts) or has_arrived(old traffic, piece, goals) {
+      has_arrived(traffic, piece, goals)
+    }
+  }
+
   var pending = shifts.filter(shift => {
-    shift.pieces.any(piece => not traffic.settled(piece).coincides(goal_of(to, piece)))
+    shift.pieces.any(piece => not traffic.settled(piece).coincides(goals[piece]))
   })
 
-  while pending.find_min_by(shift => in_the_way(traffic, shift, pending, to).size) is some(next) {
+  while pending.find_min_by(shift => in_the_way(traffic, shift, pending, goals).size)
+      is some(next) {
+    invariant traffic.ends().size == goals.size
+    invariant every piece in 0..goals.size {
+      if is_shifted(piece, shifts) or has_arrived(old traffic, piece, goals) {
+        is_shifted(piece, pending) or has_arrived(traffic, piece, goals)
+      }
+    }
+
     // When shifts need each other's places, one has to step aside first.
-    for other in in_the_way(traffic, pending[next], pending, to) {
+    spec before = traffic
+    for other in in_the_way(traffic, pending[next], pending, goals) {
+      invariant traffic.ends().size == goals.size
+      invariant every piece in 0..goals.size {
+        is_shifted(piece, pending) or identical(traffic.ends()[piece], before.ends()[piece])
+      }
+
       traffic.send(other.pieces, [
         routes.step_aside(other.pieces.map(piece => traffic.settled(piece))),
       ])
     }
 
+    spec all = pending
     shift = pending.remove(next)
-    pieces = shift.pieces.map(piece => traffic.settled(piece))
-    goals = shift.pieces.map(piece => goal_of(to, piece))
-    var choices = routes.lanes.map(lane => routes.shift(pieces, goals, shift.turn, lane))
-    if pieces[0].center.z < routes.lanes[0] {
-      choices.push(routes.shift(pieces, goals, shift.turn, none))
+    prove every piece in 0..goals.size {
+      if is_shifted(piece, all) { shift.pieces.has(piece) or is_shifted(piece, pending) }
     }
 
-    traffic.send(shift.pieces, choices)
+    pieces = shift.pieces.map(piece => traffic.settled(piece))
+    ends = shift.pieces.map(piece => goals[piece])
+    var choices = routes.lanes.map(lane => routes.shift(pieces, ends, shift.turn, lane))
+    if pieces[0].center.z < routes.lanes[0] {
+      choices.push(routes.shift(pieces, ends, shift.turn, none))
+    }
+
+    deliver(edit traffic, shift.pieces, proof_only(goals), choices)
   }
 }
 
 // Returns the other shifts whose pieces still stand where this one's are going.
-fn in_the_way(traffic: Traffic, shift: Shift, pending: [Shift], to: [Piece?]) -> List<Shift> {
-  goals = shift.pieces.map(piece => goal_of(to, piece))
+fn in_the_way(traffic: Traffic, shift: Shift, pending: [Shift], goals: [Piece]) -> List<Shift> {
+  claim every found in result {
+    any other in pending { identical(found, other) }
+  }
+
+  ends = shift.pieces.map(piece => goals[piece])
   pending.filter(other => {
     other != shift
-      and other.pieces.any(piece => goals.any(goal => overlap(goal, traffic.settled(piece))))
+      and other.pieces.any(piece => ends.any(goal => overlap(goal, traffic.settled(piece))))
   })
 }
 

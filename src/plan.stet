@@ -72,7 +72,7 @@ pub spec fn Plan.shifts_all(self) -> Bool {
   }
 }
 
-pub spec fn Stage.is_using(self, piece: Int) -> Bool {
+pub fn Stage.is_using(self, piece: Int) -> Bool {
   0 <= piece < @places.size and @places[piece] is not none
 }
 

@@ -10,6 +10,34 @@ pub const ticks_per_second = 10
 // The poses of the pieces that travel together, at each tick.
 pub type Route = List<List<Piece>>
 
+// Whether the route goes somewhere, and leaves each piece at its goal.
+pub spec fn ends_at(route: Route, goals: [Piece]) -> Bool {
+  route.size >= 2
+    and route[route.size - 1].size == goals.size
+    and every member, goal in goals { route[route.size - 1][member].is_at(goal) }
+}
+
+// Sets the pieces down exactly on their goals, which the arithmetic of a route only comes close to.
+fn landed(take route: Route, goals: [Piece]) -> Route {
+  require route.size >= 2
+  claim ends_at(result, goals)
+
+  last = route.size - 1
+  route[last] = List.filled_by(goals.size, member => land(route[last][member], goals[member]))
+  route
+}
+
+fn land(pose: Piece, goal: Piece) -> Piece {
+  claim result.is_at(goal)
+
+  // The claim holds without this, but the piece would jump.
+  if not pose.coincides(goal) { panic("a route misses its goal") }
+  if goal.kind.is_ring { return Piece { ..goal, spin: pose.spin } }
+  goal.end_for_end(
+    ((pose.spin - goal.spin) / 180.0).round().to_int() else panic("a spin is finite")
+  )
+}
+
 // A piece passes others by leaving the plane of the letters for a lane in front of it. One that's
 // in the way and can't go on yet waits beyond the lanes. Each of these is a z.
 pub const lanes = [2.0, 4.0]
@@ -42,6 +70,8 @@ pub fn step_aside(pieces: [Piece]) -> Route {
 
 // Carries pieces to their goals as one rigid body, in a lane or in the plane of the letters.
 pub fn shift(pieces: [Piece], goals: [Piece], turn: F64, lane: F64?) -> Route {
+  claim ends_at(result, goals)
+
   pivot = middle(pieces)
   to_goal = goals[0].center - pieces[0].turned(pivot, turn).center
   offset = Point { ..to_goal, z: 0.0 }
@@ -63,13 +93,15 @@ pub fn shift(pieces: [Piece], goals: [Piece], turn: F64, lane: F64?) -> Route {
   lead = if lane is none { 0 } else { clear_ticks }
   duration = travel + 2 * lead
   lane_z = lane else pivot.z
-  List.filled_by(duration + 1, tick => {
+  route = List.filled_by(duration + 1, tick => {
     progress = ease(tick, lead, travel)
     z = (lane_z - pivot.z) * ease(tick, 0, lane_ticks)
       - lane_z * ease(tick, duration - lane_ticks, lane_ticks)
     carried = offset * progress + vec3(0.0, arch * (pi * progress).sin(), z)
     pieces.map(piece => piece.turned(pivot, turn * progress).moved(carried))
   })
+
+  landed(route, goals)
 }
 
 // The middle of the box around the pieces.
@@ -84,10 +116,16 @@ fn middle(pieces: [Piece]) -> Point {
   (low + high) / 2.0
 }
 
-pub fn retire(piece: Piece, seat: Piece) -> Route { flight(piece, lined_up(seat, piece)) }
+pub fn retire(piece: Piece, seat: Piece) -> Route {
+  claim ends_at(result, [seat])
+
+  landed(flight(piece, lined_up(seat, piece)), [seat])
+}
 
 pub fn fetch(seated: Piece, goal: Piece) -> Route {
-  flight(lined_up(goal, seated), seated).reversed()
+  claim ends_at(result, [goal])
+
+  landed(flight(lined_up(goal, seated), seated).reversed(), [goal])
 }
 
 // The same goal, with the spin that the piece reaches by its least turn.

@@ -39,3 +39,9 @@ test "a post goes to be a bench and a ring to be a pond, and both come back" {
   check(retire(piece, seat), [piece], [seat])
   check(fetch(seat, piece), [seat], [piece])
 }
+
+test "a piece lands on its goal exactly, without spinning round to match its ends" {
+  goal = floor.moved(vec3(0.1, 7.3, 0.0))
+  route = shift([post], [Piece { ..goal, kind: :beam_11 }], 90.0, none)
+  expect route[route.size - 1] == [Piece { ..goal, kind: :beam_11, spin: 180.0 }]
+}

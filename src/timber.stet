@@ -65,5 +65,18 @@ pub fn Piece.coincides(self, other: Piece) -> Bool {
     and (@tilt - other.tilt).abs() < rounding
 }
 
+// The piece in its place exactly, but a whole number of half turns round.
+pub fn Piece.end_for_end(self, half_turns: Int) -> Piece {
+  Piece { ..self, spin: @spin + 180.0 * F64(half_turns) }
+}
+
+// Whether the piece is in the place. A beam may be end for end, and a ring at any angle.
+pub spec fn Piece.is_at(self, place: Piece) -> Bool {
+  identical(self, place)
+    or @coincides(place)
+    or (place.kind.is_ring and identical(self, Piece { ..place, spin: @spin }))
+    or any half_turns: Int { identical(self, place.end_for_end(half_turns)) }
+}
+
 // A difference this small comes from the arithmetic.
 pub const rounding = 1e-6

@@ -53,7 +53,6 @@ fn berths_of(word: [Slot], words: [List<Slot>]) -> List<Berth> {
 
   var berths = word.map(slot => Berth { kind: slot.piece.kind, piece: slot.piece })
   for at, kind in Kind.all {
-    invariant are_berths_of(berths, word)
     invariant every other: Kind {
       room_for(berths, other)
         == if Int(other) < at { stock(words, other) } else { used_by(word, other) }
@@ -157,14 +156,9 @@ pub fn exits_between(from: [Berth], to: [Berth], assemblies: [Assembly]) -> List
   var free: List<Kind?> = to.map(berth => some(berth.kind))
   var exits = List.filled(from.size, Exit { to: 0 })
   for number, assembly in assemblies {
-    invariant every exit in exits { exit.is_among(assemblies) }
     invariant is_under_way(from, to, waiting, free, exits) and only_reuses(from, to, waiting, exits)
 
     for link in assembly.links {
-      invariant every exit in exits { exit.is_among(assemblies) }
-      invariant is_under_way(from, to, waiting, free, exits)
-        and only_reuses(from, to, waiting, exits)
-
       is_reuse = from.get(link.from)?.piece is not none and to.get(link.to)?.piece is not none
       if is_reuse and waiting[link.from] is not none and waiting[link.from] == free[link.to] {
         exits[link.from] = Exit { to: link.to, assembly: number }
@@ -177,13 +171,9 @@ pub fn exits_between(from: [Berth], to: [Berth], assemblies: [Assembly]) -> List
   // The rest take the first free berth. Slots come first in both words, so nothing goes to the
   // courtyard or comes from it while it could be spared the trip.
   for at in 0..from.size {
-    invariant every exit in exits { exit.is_among(assemblies) }
     invariant is_under_way(from, to, waiting, free, exits)
       and wastes_nothing(from, to, waiting, free, exits)
     invariant every done in 0..at { waiting[done] is none }
-    invariant every later in at..from.size {
-      waiting[later] is not none or from[later].piece is not none
-    }
 
     if waiting[at] is none { continue }
     target = free.find(waiting[at]) else panic("both words have the same pieces")

@@ -45,19 +45,9 @@ pub fn choreograph(plan: Plan, seats: [Piece?]) -> Film {
     invariant shows(tracks, duration, plan.stages[word % plan.stages.size], seats)
     invariant every done in 0..word { shows(tracks, rests[done], plan.stages[done], seats) }
 
-    prove shows(tracks, duration, plan.stages[word], seats)
     goals = places_in(plan.after(word), seats, plan.kinds.size)
     traffic = remodel(plan, word, goals, tracks.map(track => track[duration]))
-    spec before = tracks
     duration += record(edit tracks, traffic)
-    prove every done in 0..=word { shows(tracks, rests[done], plan.stages[done], seats) } by {
-      prove shows(before, rests[done], plan.stages[done], seats)
-    }
-
-    prove every piece in 0..goals.size {
-      has_arrived(traffic, piece, goals) and tracks[piece][duration].is_at(goals[piece])
-    }
-
     rests.push(duration)
   }
 
@@ -114,17 +104,6 @@ fn record(edit tracks: List<List<Piece>>, traffic: Traffic) -> Int {
 
   ticks = traffic.duration() + rest_ticks
   for piece in 0..tracks.size {
-    invariant tracks.size == old tracks.size
-    invariant every other, track in tracks {
-      if other < piece {
-        track.size == (old tracks)[other].size + ticks
-          and identical(track[..track.size - ticks], (old tracks)[other])
-          and identical(track[track.size - 1], traffic.ends()[other])
-      } else {
-        identical(track, (old tracks)[other])
-      }
-    }
-
     tracks[piece].append(
       List.filled_by(ticks, tick => traffic.piece_at(piece, max(tick + 1 - rest_ticks / 2, 0)))
     )
@@ -168,13 +147,8 @@ fn remodel(plan: Plan, word: Int, goals: [Piece], pieces: [Piece]) -> Traffic {
   retired = numbers
     .filter(piece => from.is_using(piece) and not to.is_using(piece))
     .sorted_by(piece => -pieces[piece].center.y)
-  prove every piece in 0..goals.size {
-    numbers[piece] == piece
-      and (retired.has(piece) or to.is_using(piece) or has_arrived(traffic, piece, goals))
-  }
 
   for at, piece in retired {
-    invariant traffic.ends().size == goals.size
     invariant every other in 0..goals.size {
       retired[at..].has(other) or to.is_using(other) or has_arrived(traffic, other, goals)
     }
@@ -187,12 +161,8 @@ fn remodel(plan: Plan, word: Int, goals: [Piece], pieces: [Piece]) -> Traffic {
   fetched = numbers
     .filter(piece => not from.is_using(piece) and to.is_using(piece))
     .sorted_by(piece => goals[piece].center.y)
-  prove every piece in 0..goals.size {
-    numbers[piece] == piece and (fetched.has(piece) or has_arrived(traffic, piece, goals))
-  }
 
   for at, piece in fetched {
-    invariant traffic.ends().size == goals.size
     invariant every other in 0..goals.size {
       fetched[at..].has(other) or has_arrived(traffic, other, goals)
     }
@@ -249,7 +219,6 @@ fn shift_all(edit traffic: Traffic, shifts: [Shift], goals: [Piece]) {
     // When shifts need each other's places, one has to step aside first.
     spec before = traffic
     for other in in_the_way(traffic, pending[next], pending, goals) {
-      invariant traffic.ends().size == goals.size
       invariant every piece in 0..goals.size {
         is_shifted(piece, pending) or identical(traffic.ends()[piece], before.ends()[piece])
       }
@@ -259,12 +228,7 @@ fn shift_all(edit traffic: Traffic, shifts: [Shift], goals: [Piece]) {
       ])
     }
 
-    spec all = pending
     shift = pending.remove(next)
-    prove every piece in 0..goals.size {
-      if is_shifted(piece, all) { shift.pieces.has(piece) or is_shifted(piece, pending) }
-    }
-
     pieces = shift.pieces.map(piece => traffic.settled(piece))
     ends = shift.pieces.map(piece => goals[piece])
     var choices = routes.lanes.map(lane => routes.shift(pieces, ends, shift.turn, lane))

@@ -90,7 +90,6 @@ pub fn follow(stops: [Stop]) -> List<Lineup> {
   }
 
   for piece in 0..piece_count {
-    invariant lineups.size == stops.size and are_journeys(lineups, stops)
     invariant every earlier in 0..piece { lineups[stops.size - 1].arrivals[earlier].to == earlier }
 
     bring_home(edit lineups, piece, proof_only(stops))
@@ -128,7 +127,6 @@ fn bring_home(edit lineups: List<Lineup>, piece: Int, stops: ProofOnly<List<Stop
   var tangle = tangle_of(lineups[last], piece)
   spec before = lineups[last]
   while tangle.size > 1 {
-    invariant lineups.size == stops.size and are_journeys(lineups, stops)
     invariant is_tangle(tangle, lineups[last]) and tangle[0] == piece
     invariant every other, exit in lineups[last].arrivals {
       if before.arrivals[other].to == other { exit.to == other }
@@ -182,16 +180,10 @@ fn cheapest_exchange(lineups: [Lineup], tangle: [Int], stops: ProofOnly<List<Sto
     }
 
     (from, to) = (lineups[word], lineups[word + 1])
-    spec had = allowed.size
     for late, a in tangle {
-      invariant every found in allowed { is_allowed(found, lineups, tangle) }
-      invariant allowed.size >= had
       invariant allowed.size > 0 or late <= 1 or not may_exchange(from, to, tangle[1], tangle[0])
 
-      spec had_here = allowed.size
       for early, b in tangle[..late] {
-        invariant every found in allowed { is_allowed(found, lineups, tangle) }
-        invariant allowed.size >= had_here
         invariant allowed.size > 0 or early == 0 or not may_exchange(from, to, a, tangle[0])
 
         prove 0 <= a < from.arrivals.size
@@ -210,7 +202,6 @@ fn cheapest_exchange(lineups: [Lineup], tangle: [Int], stops: ProofOnly<List<Sto
     uses_all(stops[word].berths, stops[0].berths[tangle[0]].kind)
   }
 
-  prove stops[0].berths[tangle[0]].kind == stops[0].berths[tangle[1]].kind
   prove every word in 0..stops.size - 1 {
     if uses_all(stops[word].berths, stops[0].berths[tangle[0]].kind) {
       lineups[word].berth(tangle[0]).piece is not none
@@ -218,7 +209,6 @@ fn cheapest_exchange(lineups: [Lineup], tangle: [Int], stops: ProofOnly<List<Sto
     }
   }
 
-  prove allowed.size > 0
   allowed.min_by(exchange => (exchange.spoils_showpiece, exchange.loss))
     else panic("the fullest word allows any exchange")
 }
@@ -272,7 +262,6 @@ fn exchange(edit lineups: List<Lineup>, word: Int, a: Int, b: Int, stops: ProofO
   claim is_swapped((old lineups)[stops.size - 1], lineups[stops.size - 1], a, b)
 
   for later in word + 1..lineups.size {
-    invariant lineups.size == stops.size
     invariant every at, lineup in lineups {
       if word < at < later {
         is_swapped((old lineups)[at], lineup, a, b)

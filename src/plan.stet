@@ -110,12 +110,9 @@ fn arrange(words: [List<Slot>], proposals: [Proposal]) -> Plan {
   }
 
   // As every piece comes home, the first stage is also where the last change leaves it.
-  prove every word in 0..words.size { is_stage_at(plan.after(word), lineups[word + 1]) } by {
-    cases word + 1 == words.size
-  }
+  prove every word in 0..words.size { is_stage_at(plan.after(word), lineups[word + 1]) }
 
   prove every word, stage in plan.stages { is_stage_at(stage, lineups[word]) }
-  prove every word in 0..words.size { are_kinds_at(plan.kinds, lineups[word]) }
   prove every word, stage in plan.stages { stage.builds(words[word], plan.kinds) } by {
     fills_every_slot(plan.kinds, stage, lineups[word], words[word])
   }
@@ -142,11 +139,6 @@ fn stops_of(by_word: [List<Berth>], proposals: [Proposal]) -> List<Stop> {
 
   var stops: List<Stop> = [Stop { berths: by_word[0] }]
   for word, proposal in proposals {
-    invariant stops.size == word + 1
-    invariant every at, stop in stops {
-      identical(stop.berths, by_word[if at == by_word.size { 0 } else { at }])
-    }
-
     stops.push(Stop {
       berths: by_word[(word + 1) % by_word.size],
       assemblies: proposal.assemblies,
@@ -170,7 +162,6 @@ fn stage_of(lineup: Lineup, next: Lineup) -> Stage {
   places = List.filled_by(lineup.arrivals.size, piece => lineup.berth(piece).piece)
   var shifts = next.stop.assemblies.map(assembly => Shift { pieces: [], turn: assembly.turn })
   for piece, arrival in next.arrivals {
-    invariant shifts.size >= next.stop.assemblies.size
     invariant every done in 0..piece {
       if places[done] is not none and next.berth(done).piece is not none {
         is_shifted(done, shifts)

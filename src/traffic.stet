@@ -137,14 +137,9 @@ pub fn Traffic.send(edit self, pieces: [Int], choices: [Route]) {
     else panic("every route is blocked for good")
   prove any route in choices { are_along(tracks, route, pieces.size) }
   for member, piece in pieces {
-    invariant @tracks.size == old @tracks.size
     invariant every done in 0..member {
       0 <= pieces[done] < @tracks.size
         and identical(@tracks[pieces[done]].end(), tracks[done].end())
-    }
-
-    invariant every other, track in @tracks {
-      pieces[..member].has(other) or identical(track.end(), (old @tracks)[other].end())
     }
 
     @tracks[piece].continue_with(tracks[member], start)
@@ -167,11 +162,7 @@ fn tracks_along(route: Route, count: Int) -> List<Track> {
   claim are_along(result, route, count)
 
   var tracks = List<Track>()
-  for member in 0..count {
-    invariant are_along(tracks, route, member)
-
-    tracks.push(Track.of(route.map(poses => poses[member])))
-  }
+  for member in 0..count { tracks.push(Track.of(route.map(poses => poses[member]))) }
 
   tracks
 }

@@ -13,7 +13,6 @@ proof fn size_by_kind(berths: [Berth]) {
 proof fn none_spare(berths: [Berth], word: [Slot], kind: Kind) {
   require are_berths_of(berths, word)
   claim if room_for(berths, kind) == used_by(word, kind) { uses_all(berths, kind) }
-  prove room_for(berths[..word.size], kind) == used_by(word, kind)
 }
 
 // The exits so far lead to different berths, and there's a free one for each piece that's waiting.

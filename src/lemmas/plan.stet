@@ -29,10 +29,7 @@ proof fn fills_every_slot(kinds: [Kind], stage: Stage, lineup: Lineup, word: [Sl
   reorders(numbers, pieces, stage.places)
   permutation_filter(stage.places, pieces, place => place is not none)
   prove identical(pieces[..word.size], word.map(slot => some(slot.piece)))
-  prove identical(pieces[..word.size].filter(place => place is not none), pieces[..word.size])
   prove pieces[word.size..].filter(place => place is not none).size == 0
-  prove identical(pieces, pieces[..word.size] + pieces[word.size..])
-  prove identical(pieces.filter(place => place is not none), pieces[..word.size])
 }
 
 // Taking each item of a list by a different number only reorders it.
@@ -49,21 +46,12 @@ proof fn reorders(numbers: [Int], items: [Piece?], taken: [Piece?]) {
   range = range_list(0, items.size)
   pigeonhole_in_range(numbers, number => number, 0, items.size)
   prove every number in numbers + range { numbers.count_of(number) == range.count_of(number) } by {
-    occurs_once(numbers, number)
-    occurs_once(range, number)
-    prove numbers.has(number) == (0 <= number < items.size)
     prove if 0 <= number < items.size { range[number] == number }
-    prove range.has(number) == (0 <= number < items.size)
   }
 
   permutation_map(numbers, range, number => items.get(number) else none)
   prove identical(numbers.map(number => items.get(number) else none), taken)
   prove identical(range.map(number => items.get(number) else none), items)
-}
-
-proof fn occurs_once(numbers: [Int], number: Int) {
-  require numbers.all_distinct(other => other)
-  claim numbers.count_of(number) == Int(numbers.has(number))
 }
 
 // This checks the claim itself: a plan that swaps a beam for a spare one doesn't meet it.
@@ -72,5 +60,4 @@ pub proof fn swapping_for_a_spare_is_not_thrifty(plan: Plan) {
   require plan.stages[0].is_using(0), not plan.stages[0].is_using(1)
   require plan.stages[1].is_using(1), not plan.stages[1].is_using(0)
   claim not plan.is_thrifty()
-  prove not wastes_nothing(plan.kinds, plan.stages[0], plan.after(0))
 }

@@ -161,3 +161,8 @@ test "a word's buildings stand left to right on the middle plots" {
   expect bars.map(slot => (slot.syllable, slot.letter, slot.piece.center.x))
     == [(0, 1, -12.0), (1, 3, 12.0)]
 }
+
+test "a word that can't be centered stands just left of the middle" {
+  slots = slots_of(hangul.read_words("므")[0], 4)
+  expect slots.first_where(slot => slot.piece.kind == :beam_11)?.piece.center.x == -12.0
+}

@@ -2,7 +2,7 @@ import vectors { vec3 }
 import ./building { Slot }
 import ./courtyard { street_depth }
 import ./samples { Spellings, built, built_from, filmed, is_inside, words_of }
-import ./timber { Point, depth }
+import ./timber { Kind, Point, depth }
 
 // Blending between ticks cuts the corner of a turn, by much less than this.
 const slack = 0.05
@@ -85,9 +85,27 @@ fn check_continuity(film: Film) {
   }
 }
 
+// The proof is about the rests. This also counts any trip out of the courtyard between them.
+fn check_least_is_fetched(film: Film, words: [List<Slot>]) {
+  for word, slots in words {
+    for kind in Kind.all {
+      var trips = 0
+      for track in film.tracks.filter(poses => poses[0].kind == kind) {
+        for tick in film.rests[word]..film.rests[word + 1] {
+          if track[tick + 1].center.z < street_depth <= track[tick].center.z { trips += 1 }
+        }
+      }
+
+      needed = words[(word + 1) % words.size].count(slot => slot.piece.kind == kind)
+      expect trips == max(needed - slots.count(slot => slot.piece.kind == kind), 0)
+    }
+  }
+}
+
 fn check(words: [List<Slot>]) {
   film = filmed(words)
   check_rests(film, words)
+  check_least_is_fetched(film, words)
   check_continuity(film)
   check_nothing_collides(film)
 }
@@ -109,6 +127,14 @@ test "곰 turns over on the spot, and takes its time" {
   expect film.tracks.all(track => track.all(piece => piece.center.z == 0.0))
   expect film.tracks.all(track => track[film.duration / 2].spin == track[0].spin - 180.0)
   expect film.duration / 2 - rest_ticks > 5 * routes.ticks_per_second
+}
+
+test "each word rests for 5.6 seconds, and the loop starts in the middle of that" {
+  film = filmed(built_from("나 다"))
+  is_still =
+    List.filled_by(film.duration, tick => film.tracks.all(track => track[tick] == track[tick + 1]))
+  rests = is_still.chunks_by(still => still).filter(run => run[0])
+  expect rests.map(run => F64(run.size) / F64(routes.ticks_per_second)) == [2.8, 5.6, 2.8]
 }
 
 test "only the roof moves as ㄴ becomes ㄷ" {

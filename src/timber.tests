@@ -15,3 +15,16 @@ test "a beam turns the short way, and a ring needn't turn" {
   expect ring.coincides(Piece { ..ring, spin: 77.0 })
   expect not ring.coincides(Piece { ..ring, tilt: 90.0 })
 }
+
+// The claims that a piece is in its place rest on these two functions.
+test "a piece that's slightly off doesn't coincide, and one that's end for end does" {
+  beam = Piece { kind: :beam_5, center: vec3(1.0, 2.0, 3.0), spin: 10.0 }
+  off = each(-0.00001, 0.00001)
+  for offset in [vec3(off, 0.0, 0.0), vec3(0.0, off, 0.0), vec3(0.0, 0.0, off)] {
+    expect not beam.coincides(beam.moved(offset))
+  }
+
+  expect not beam.coincides(Piece { ..beam, spin: 10.0 + off })
+  expect not beam.coincides(Piece { ..beam, tilt: off })
+  expect beam.coincides(beam.end_for_end(each(-3, 0, 1)))
+}

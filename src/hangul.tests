@@ -20,6 +20,12 @@ test "spaces separate words" {
   expect read_words(" ").is_empty()
 }
 
+test "so do the full-width space that a keyboard can type, and the no-break space of pasted text" {
+  space = each("\u{3000}", "\u{A0}")
+  expect read_words("바다{space}곰{space}") == read_words("바다 곰")
+  expect read_words(space).is_empty()
+}
+
 test "letters that are stored one by one are joined" {
   expect read_words("\u{1100}\u{1169}\u{11B7}") == read_words("곰")
 }

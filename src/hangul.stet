@@ -135,7 +135,7 @@ pub data NotASyllable { word: Text, char: Char }
 pub fn read_words(text: Str) -> List<Word> {
   composed = unicode.nfc(text)
   var words = List<Word>()
-  for word in composed.words() {
+  for word in unicode.words(composed) {
     var syllables = List<Syllable>()
     for char in word.chars {
       syllables.push(Syllable.of(char) else fail NotASyllable { word, char })

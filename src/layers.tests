@@ -38,7 +38,9 @@ fn nearest_touch(point: Point, beam: Solid) -> F64? {
 
 test "all through a film, a beam that hides another is painted after it" {
   film = samples.filmed(
-    samples.built_from(each("곰 문 날 달 바다 부두 마당 공원", "꽃 쌀 많 읊", "사랑 한글 쀍"))
+    samples.built_from(
+      each("곰 문 날 달 바다 부두 마당 공원", "꽃 쌀 많 읊", "사랑 한글 쀍", "연필 포도")
+    )
   )
   var mistakes = 0
   for tick in 0..film.duration {

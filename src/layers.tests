@@ -1,6 +1,7 @@
+import random
 import vectors { vec3 }
 import ./samples
-import ./timber { Piece, Point }
+import ./timber { Piece, Point, depth }
 
 fn beam(x: F64, y: F64, z: F64, spin: F64 = 0.0) -> Sweep {
   Sweep.still(Solid.of(Piece { kind: :beam_5, center: vec3(x, y, z), spin }))
@@ -22,12 +23,13 @@ test "a beam that passes in front is painted later for the whole sweep" {
   expect layers_for([passing, beam(0.0, 0.0, 0.0)]) == [1, 0]
 }
 
-// Returns how far toward the camera the line of sight through a point last touches a beam.
-fn nearest_touch(point: Point, beam: Solid) -> F64? {
+// Returns how far toward the camera the line of sight through a point last touches a beam, once
+// the margin is planed off its faces.
+fn nearest_touch(point: Point, beam: Solid, margin: F64) -> F64? {
   var enters = -1000.0, leaves = 1000.0
   for index, axis in beam.axes {
     (start, speed) = ((point - beam.center).dot(axis), camera.toward.dot(axis))
-    half = beam.half_size.component(index) - 0.05
+    half = beam.half_size.component(index) - margin
     (a, b) = ((-half - start) / speed, (half - start) / speed)
     enters = max(enters, min(a, b))
     leaves = min(leaves, max(a, b))
@@ -53,7 +55,7 @@ test "all through a film, a beam that hides another is painted after it" {
         point = sweep.from.center + sweep.from.axes[0] * (sweep.from.half_size.x * F64(step) * 0.45)
         for other, other_sweep in sweeps {
           if other == back or other_sweep.from.is_round { continue }
-          distance = nearest_touch(point, other_sweep.from) else continue
+          distance = nearest_touch(point, other_sweep.from, margin: 0.05) else continue
           if (distance > 0.0) != ((layers[other], other) > (layers[back], back)) { mistakes += 1 }
         }
       }
@@ -61,4 +63,67 @@ test "all through a film, a beam that hides another is painted after it" {
   }
 
   expect mistakes == 0
+}
+
+// Points along a beam's four long edges, once the margin is planed off.
+fn edge_points(beam: Solid, margin: F64) -> List<Point> {
+  half = beam.half_size - vec3(margin, margin, margin)
+  var points = List<Point>()
+  for step in -40..=40 {
+    middle = beam.center + beam.axes[0] * (half.x * F64(step) / 40.0)
+    for (y, z) in [(-1.0, -1.0), (-1.0, 1.0), (1.0, -1.0), (1.0, 1.0)] {
+      points.push(middle + beam.axes[1] * (half.y * y) + beam.axes[2] * (half.z * z))
+    }
+  }
+
+  points
+}
+
+// Whether painting in this order covers a nearer beam with a farther one, by more than the margin.
+fn is_mispainted(beams: [Solid], order: [Int], margin: F64) -> Bool {
+  for position, over in order {
+    for under in order[..position] {
+      for (from, to, side) in [(over, under, 1.0), (under, over, -1.0)] {
+        for point in edge_points(beams[from], margin) {
+          distance = nearest_touch(point, beams[to], margin) else continue
+          if distance * side > 0.0 { return true }
+        }
+      }
+    }
+  }
+
+  false
+}
+
+// One beam crosses in front of another, and a third comes forward in the corner between them. From
+// one side or another, that's how three beams come to hide each other in turn.
+fn huddle(edit rng: random.Rng) -> List<Sweep> {
+  (angle, lane) = (rng.float() * 360.0, depth + rng.float())
+  places = [
+    (vec3(0.0, 0.0, 0.0), 90.0),
+    (vec3(rng.float() * -3.0, 0.0, lane), 0.0),
+    (vec3(-3.0 - rng.float() * 0.3, 1.0 + rng.float() * 0.7, rng.float() * lane), 0.0),
+  ]
+
+  var beams = places.map(((center, spin)) => {
+    Sweep.still(Solid.of(Piece { kind: :beam_5, center, spin }.turned(vec3(0.0, 0.0, 0.0), angle)))
+  })
+
+  rng.shuffle(edit beams)
+  beams
+}
+
+const all_orders = [[0, 1, 2], [0, 2, 1], [1, 0, 2], [1, 2, 0], [2, 0, 1], [2, 1, 0]]
+
+// Three beams can each hide the next, and then every order is wrong somewhere. Planing narrows an
+// outline by up to √3 times as much one way as another, which is why the second margin is half.
+test "beams are only painted visibly wrong if no order comes close to being right" (seed: u64) {
+  set_time_limit(120s)
+  var rng = random.new(seed)
+  for _ in 0..100 {
+    sweeps = huddle(edit rng)
+    (beams, layers) = (sweeps.map(sweep => sweep.from), layers_for(sweeps))
+    expect not is_mispainted(beams, [0, 1, 2].sorted_by(index => layers[index]), margin: 0.1)
+      or all_orders.all(order => is_mispainted(beams, order, margin: 0.05))
+  }
 }

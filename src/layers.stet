@@ -1,16 +1,40 @@
 // Decides what is painted over what, since SVG has no depth of its own.
 // Things are painted a layer at a time, and in their own order within a layer.
+import graph { Graph }
 import vectors { Vec2, vec2 }
 import ./solid { Solid, Sweep }
+import ./timber { rounding }
 import ./view { camera }
 
-// Returns the lowest layer for each thing that puts it over all that it hides during the sweep.
+// Returns the lowest layer for each thing that puts it over what it hides during the sweep.
 pub fn layers_for(sweeps: [Sweep]) -> List<Int> {
+  var hides = hidden_by_each(sweeps)
+  loop {
+    order = Graph.of_lists(hides).reverse_toposort() catch cycle {
+      give_up_thinnest(edit hides, cycle.nodes.map(node => Int(node)), sweeps)
+      continue
+    }
+
+    var layers = List.filled(sweeps.size, 0)
+    for front in order.map(node => Int(node)) {
+      for back in hides[front] {
+        layers[front] = max(layers[front], layers[back] + Int(back > front))
+      }
+    }
+
+    return layers
+  }
+}
+
+// For each thing, lists those that it hides some part of.
+fn hidden_by_each(sweeps: [Sweep]) -> List<List<Int>> {
   bounds = sweeps.map(bounds_of)
   var hides = List.filled(sweeps.size, List<Int>())
   for index, sweep in sweeps {
     for other in 0..index {
-      if not bounds[index].meets(bounds[other]) or looks_apart(sweep, sweeps[other]) { continue }
+      if not bounds[index].meets(bounds[other]) or overlap(sweep, sweeps[other]) <= rounding {
+        continue
+      }
 
       // If no plane parts them, the two only come close, and their centers will do.
       direction = sweep.parting(sweeps[other]) else sweeps[other].from.center - sweep.from.center
@@ -22,27 +46,33 @@ pub fn layers_for(sweeps: [Sweep]) -> List<Int> {
     }
   }
 
-  var layers = List.filled(sweeps.size, 0), is_visited = List.filled(sweeps.size, false)
-  for index in 0..sweeps.size { place(index, hides, edit layers, edit is_visited) }
-  layers
+  hides
 }
 
-// Three things can each hide the next, and then no order is right. One of the three is ignored.
-fn place(index: Int, hides: [List<Int>], edit layers: List<Int>, edit is_visited: List<Bool>) {
-  if is_visited[index] { return }
-  is_visited[index] = true
-  for behind in hides[index] {
-    place(behind, hides, edit layers, edit is_visited)
-    layers[index] = max(layers[index], layers[behind] + Int(behind > index))
+// When each thing in a cycle hides the next, no order is right, and one has to be painted under
+// what it hides. That shows least where the two overlap least.
+fn give_up_thinnest(edit hides: List<List<Int>>, cycle: [Int], sweeps: [Sweep]) {
+  (front, back) = List
+      .filled_by(cycle.size, at => (cycle[at], cycle[(at + 1) % cycle.size]))
+      .min_by(((a, b)) => overlap(sweeps[a], sweeps[b]))
+    else panic("a cycle is empty")
+  hides[front].retain(other => other != back)
+}
+
+// How far the two would have to be moved for the camera to see a gap between them all through the
+// sweep. It's negative if there's a gap already.
+fn overlap(a: Sweep, b: Sweep) -> F64 {
+  var least = F64.infinity()
+  for solid in [a.from, b.from] {
+    for edge in solid.axes {
+      across = edge.cross(camera.toward).normalize() else continue
+      for way in [across, -across] {
+        least = min(least, -min(a.from.gap_to(b.from, way), a.to.gap_to(b.to, way)))
+      }
+    }
   }
-}
 
-// Whether the camera sees a gap between the two all through the sweep.
-fn looks_apart(a: Sweep, b: Sweep) -> Bool {
-  [a.from, b.from].any(solid => solid.axes.any(edge => {
-    across = edge.cross(camera.toward).normalize() else return false
-    [across, -across].any(way => a.from.is_before(b.from, way) and a.to.is_before(b.to, way))
-  }))
+  least
 }
 
 // A rectangle in the picture.

@@ -34,9 +34,14 @@ pub fn Solid.extent(self) -> Point {
 // The height of its lowest point.
 pub fn Solid.bottom(self) -> F64 { @center.y - @reach(world_axes[1]) }
 
+// How far beyond this one `other` begins, along a direction. It's negative if it begins sooner.
+pub fn Solid.gap_to(self, other: Solid, direction: Point) -> F64 {
+  (other.center - @center).dot(direction) - @reach(direction) - other.reach(direction)
+}
+
 // Whether `other` lies wholly farther along the direction. The two may touch.
 pub fn Solid.is_before(self, other: Solid, direction: Point) -> Bool {
-  (other.center - @center).dot(direction) >= @reach(direction) + other.reach(direction) - rounding
+  @gap_to(other, direction) >= -rounding
 }
 
 // Where a solid is at the start and the end of a short, straight movement.

@@ -1,7 +1,10 @@
 import random
 import vectors { vec3 }
-import ./samples
+import ./building { Slot }
+import ./figure { Part }
+import ./samples { Spellings }
 import ./timber { Piece, Point, depth }
+import ./people
 
 fn beam(x: F64, y: F64, z: F64, spin: F64 = 0.0) -> Sweep {
   Sweep.still(Solid.of(Piece { kind: :beam_5, center: vec3(x, y, z), spin }))
@@ -126,4 +129,68 @@ test "beams are only painted visibly wrong if no order comes close to being righ
     expect not is_mispainted(beams, [0, 1, 2].sorted_by(index => layers[index]), margin: 0.1)
       or all_orders.all(order => is_mispainted(beams, order, margin: 0.05))
   }
+}
+
+// The same as `nearest_touch`, but a line of sight may miss a ring's corners or go through its
+// hole.
+fn touch_of_wood(point: Point, wood: Solid, margin: F64) -> F64? {
+  leaves = try nearest_touch(point, wood, margin)
+  if not wood.is_round { return leaves }
+  List.filled_by(40, step => leaves - F64(step) * 0.2).first_where(distance => {
+    offset = point + camera.toward * distance - wood.center
+    radius = offset.dot(wood.axes[0]).hypot(offset.dot(wood.axes[1]))
+    offset.dot(wood.axes[2]).abs() < depth / 2.0 - margin
+      and (wood.half_size.x - 0.5 - radius).abs() < 0.5 - margin
+  })
+}
+
+// Points along the middle of the wood.
+fn core_points(wood: Solid) -> List<Point> {
+  List.filled_by(24, step => {
+    angle = F64(step * 15).to_radians()
+    across = if wood.is_round { angle.sin() } else { 0.0 }
+    wood.center + (wood.axes[0] * angle.cos() + wood.axes[1] * across) * (wood.half_size.x - 0.5)
+  })
+}
+
+fn check_order_of_wood_and_people(words: [List<Slot>]) {
+  film = samples.filmed(words)
+  crowd = people.populate(samples.yard_for(words), film)
+  solids = List.filled_by(film.duration + 1, tick => {
+    film.tracks.map(track => Solid.of(track[tick]))
+      + crowd.map(person => figure.space(person.stances[tick]))
+  })
+
+  for tick in 0..film.duration {
+    (now, next) = (solids[tick], solids[tick + 1])
+    if tick > 0 and now == solids[tick - 1] and now == next { continue }
+    layers =
+      layers_for(List.filled_by(now.size, thing => Sweep { from: now[thing], to: next[thing] }))
+    wood = now[..film.tracks.size]
+    points = wood.map(core_points) + crowd.map(person => {
+      Part.all.flat_map(part => figure.joints(person.stances[tick], part).flat_map(line => line))
+    })
+
+    for thing, solid in now {
+      for piece, other in wood {
+        if piece == thing or not Bounds.of(solid).meets(Bounds.of(other)) { continue }
+        is_over = (layers[piece], piece) > (layers[thing], thing)
+        for point in points[thing] {
+          distance = touch_of_wood(point, other, margin: 0.1) else continue
+          expect (distance > 0.0) == is_over
+        }
+      }
+    }
+  }
+}
+
+test "in any film, wood is painted over the beams, rings and people that it hides, and under the rest" (
+  spellings: Spellings,
+) {
+  set_time_limit(120s)
+  check_order_of_wood_and_people(samples.built(samples.words_of(spellings)))
+}
+
+test "so it is with ponds, and where a ring is one of three things that hide each other in turn" {
+  check_order_of_wood_and_people(samples.built_from(each("응 형 마", "평화 창문 여행 가을")))
 }

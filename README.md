@@ -12,7 +12,8 @@ and it comes home as the loop closes.
 
 Open the file in a browser. It needs no script and no font, and has only been tried in Chromium.
 Any of the 11,172 modern syllables will do. The exit code is 2 for anything else, and 1 if the
-picture can't be saved. The default loop lasts about two minutes and takes 1.3 MB.
+picture can't be saved. The default loop lasts about two minutes and takes 1.3 MB. It's meant for a
+few words: 100 words of three syllables need about 850 MB of memory, and make a 45 MB file.
 
 ## How sure it is
 
@@ -22,18 +23,22 @@ picture can't be saved. The default loop lasts about two minutes and takes 1.3 M
 - The plan stands exactly the pieces that each word's letters are built of, and the model has no more
   pieces of a kind than some word uses at once.
 - No change of word retires one piece and fetches another like it, even from the last word back to
-  the first. Such a plan always exists: arranging the pieces can't panic or go on for ever.
+  the first. Such a plan always exists.
 - In the film, which is every piece's pose at each tenth of a second, the words come in turn, each
   with every piece where the plan has it. Every piece ends the loop where it began, to within
   rounding, though a beam may be end for end.
 
 **Where the proofs stop**
-- They start from the pieces that a word is built of. That those spell it is only tested.
+- They start from single characters, and from the pieces that a word is built of. Splitting the text
+  into words is only tested, and so is that the pieces spell them.
+- They take the spare pieces' seats as given. That those are in the courtyard, clear of the letters
+  and of each other, is only tested.
 - They end at the film. That the SVG shows the film is only tested.
 - They cover one moment of each word's rest, and not the movement between.
 - They rely on the test for "the same place, to within rounding" (`Piece.coincides` and
   `end_for_end`), which is itself only tested.
-- Apart from arranging the pieces, they don't say that the command finishes.
+- They don't say that the command finishes. Making the plan from a proposal of which pieces to reuse
+  can't panic or go on for ever, but finding that proposal (src/links.stet) is only tested.
 
 **Checked on every run,** which stops rather than write a wrong picture
 - Each move finds a route that's clear of the other timber.
@@ -48,7 +53,8 @@ picture can't be saved. The default loop lasts about two minutes and takes 1.3 M
 **Only tested,** on examples and on generated lists of a few short words
 - Played back (src/player.tests), the command's SVG spells the words in order, whenever it rests.
 - At every tick, the SVG shows each piece, person and shadow where the film has it, in the painting
-  order that was worked out. That order is compared with lines of sight in three films, for beams.
+  order that was worked out. That order is compared with lines of sight, for wood against wood and
+  against people.
 - Where it's the only difference between two words, 곰 turns over whole, ㅏ swings to ㅜ, and ㄴ only
   gains a roof. Rule 5 in NOTES.md has the one exception. Other changes have no such guarantee.
 - No piece makes a needless trip from the courtyard between rests, or changes size on the way.

@@ -1,16 +1,7 @@
 # Notes
 
 ## Open questions
-- Does "as little new timber as possible" allow a letter to be built in several ways? Here each
-  letter has one recipe for each place in a syllable, from a small kit, and pieces are never sawn.
-  The least is counted against those recipes.
-- Is a beam "back in its first place" if it's turned end for end? Here it is. Its ends are alike.
-- Should rule 5 reach further? Where two words differ in more than one way, a ㅏ doesn't always swing
-  into the ㅜ that takes its place (`사람 창문`), and a syllable that both words share doesn't always
-  stand still (학 in `학교 학생 양`). Keeping every such syllable still would sometimes cost new
-  timber or a beam's way home, as in rule 5's exception, so here rules 3 and 4 come first.
-- How many is "a few" words? Here there's no limit. 100 words of three syllables take 8 seconds and
-  850 MB, and three words of 60 take a minute and 2 GB. The alternative is to refuse long input.
+None.
 
 ## Rules that must always hold
 1. Whenever the timber rests, it spells the word that I gave, in well-formed Hangul, with any final
@@ -29,20 +20,65 @@
    it, counting round the loop, such as `삭각 숙각 숙국`. There two like beams may trade places.
 6. Wood never passes through wood, the table or a person.
 7. Nobody is left sitting when their seat is taken away.
+8. Whenever the timber rests, the marker is at a card of the word that it spells, or on its way
+   between two such cards.
+9. Cards never change how timber or people move. Without cards, the file is byte for byte what it
+   was before there were any.
+10. Every accepted meaning shows as typed, and none can break the picture.
 
 ## Other rules
 - Words are made of whole syllables. A lone letter such as ㅏ is refused, so write 아.
 - Spaces inside an argument separate words, including full-width and no-break ones. Letters that are
   stored one by one are joined first.
 - One word makes a still model.
-- The kit has beams 2, 3, 5 and 11 widths long, and two sizes of ring.
+- The number of words has no limit.
+- The kit has beams 2, 3, 5 and 11 widths long, and two sizes of ring. Pieces are never sawn. Each
+  letter has one recipe for each place in a syllable, and the least timber is counted against those.
+- A beam may come home end for end.
 - There's a plot for each syllable of the longest word. A shorter word takes the middle plots, or
   those just left of the middle.
 - The clear panes that hold up the letters, the benches' feet and the ponds' water never move.
 - In a change that isn't a showpiece, such as 바다 to 부두 or ㅜ back to ㅏ, letters and syllables
   usually move whole too. But bringing every piece home can mean that two like beams trade places,
-  which may break one up. That's done where it's least missed.
+  which may break one up. That's done where it's least missed. So the ㅏ of `사람 창문` doesn't swing,
+  and the 학 of `학교 학생 양` doesn't stand still.
 - When three pieces each hide part of the next, SVG can't paint them all correctly. For that moment,
   the thinnest of the overlaps is painted the wrong way round.
 - Each word rests for 5.6 seconds. The loop starts in the middle of the first word's rest.
 - The same words always make the same file.
+
+### Meanings and readings
+- A reading (`꽃잎/kkonnip`) and a meaning (`곰=bear`) follow their word with no space between, the
+  reading first. A meaning runs to the end of its argument.
+- A reading has 1 to 40 ASCII letters or hyphens, and keeps its capitals.
+- A meaning has 1 to 24 code points, and no `=` or control character, once its outer spaces are
+  trimmed. Those are the same spaces that separate words, so they include tabs and line ends. Its
+  letters aren't joined, and its inner spaces are all kept.
+- By rule 10, a meaning is also refused if an SVG file can't hold it: U+FFFE, U+FFFF, or bytes that
+  aren't UTF-8.
+- A bad reading or meaning, or one with no word, exits 2 with a message that says which it is.
+- A word with no reading gets lower-case Revised Romanization, where ㅢ is always ui. A final that
+  stays is k (ㄱㄲㄳㄺㅋ), n (ㄴㄵㄶ), t (ㄷㅅㅆㅈㅊㅌㅎ), l (ㄹㄼㄽㄾㅀ), m (ㅁㄻ), p (ㅂㅄㅍㄿ) or ng.
+  Between syllables, only the first of these that fits applies:
+  1. Before ㅇ, a final ㅎ drops (also from ㄶ and ㅀ). What's left becomes the next initial, but ㅇ
+     stays, and of two unlike letters only the second moves. A moved ㄷ or ㅌ before ㅣ is j or ch.
+  2. A final ㅎ (also in ㄶ and ㅀ) drops before ㄱ, ㄷ, ㅈ and ㅅ, which become k, t, ch and s.
+  3. l+ㄹ, l+ㄴ and n+ㄹ give ll.
+  4. k, t and p become ng, n and m before ㄴ, ㄹ or ㅁ, and ㄹ after any final is n.
+- The default words have meanings only when no words are given. `--cards 곰` has none.
+- `--list` writes a line for each word instead of the picture: the word, its reading and any meaning,
+  separated by tabs.
+
+### Cards
+- There are cards with `--cards`, or if any word is given a meaning or a reading. Each word given has
+  one, even a repeat, with its reading and any meaning.
+- They're all one size, and lie in front of the rule for the whole loop, in rows that read from left
+  to right. The picture grows downward to hold them. None hides timber or people, or is hidden.
+- Lettering stays inside its card, and is squeezed or stretched to a set width if the viewer's font
+  differs. It's at least 14 pixels in a picture 1,200 wide, unless a word of more than five syllables
+  has a reading too long for one row. Then all the cards shrink.
+- The brass marker stands on the far edge of the resting word's card, and keeps clear of all
+  lettering. It slides to the next for as long as the timber moves, going round the left end to change
+  rows. It never jumps, and is home as the loop closes.
+- Where a word repeats, also from last to first, the marker moves on in 1.5 seconds while the timber
+  stays still. It stands at least four seconds at every card, counting round the loop.

@@ -1,0 +1,103 @@
+import ./samples { Spelling }
+
+fn said(text: Str) -> Text {
+  hangul.read_words(text).map(word => reading_of(word.syllables)).join(" ")
+}
+
+test "before ㅇ, a final moves on" {
+  expect said("한국어 고양이 좋아요 많이 싫어 없어 닭이 있어요")
+    == "hangugeo goyangi joayo mani sireo eopseo dalgi isseoyo"
+  expect said("같이 해돋이 밭에 꽃잎 핥이 밖에 넋이")
+    == "gachi haedoji bate kkochip halchi bakke neoksi"
+}
+
+test "a final ㅎ drops before ㄱ, ㄷ, ㅈ and ㅅ, but not before their doubles" {
+  expect said("좋다 많고 싫지 좋습니다 좋까") == "jota manko silchi joseumnida jotkka"
+}
+
+test "ㄹ and ㄴ meet as ll" {
+  expect said("신라 별내 울릉 뚫는") == "silla byeollae ulleung ttulleun"
+}
+
+test "k, t and p are nasal before ㄴ, ㄹ and ㅁ" {
+  expect said("백마 종로 왕십리 몇리 놓는 감사합니다")
+    == "baengma jongno wangsimni myeonni nonneun gamsahamnida"
+}
+
+test "nothing else changes" {
+  expect said("학교 묵호 벚꽃 닭 여덟 라디오 희망 나라")
+    == "hakgyo mukho beotkkot dak yeodeol radio huimang nara"
+}
+
+// The model follows the ticket's words. It works on written letters, and not on hangul's tables.
+const model_initials =
+  "ㄱg ㄲkk ㄴn ㄷd ㄸtt ㄹr ㅁm ㅂb ㅃpp ㅅs ㅆss ㅇ ㅈj ㅉjj ㅊch ㅋk ㅌt ㅍp ㅎh"
+
+const model_vowels = "ㅏa ㅐae ㅑya ㅒyae ㅓeo ㅔe ㅕyeo ㅖye ㅗo ㅘwa ㅙwae ㅚoe ㅛyo ㅜu ㅝwo ㅞwe ㅟwi ㅠyu ㅡeu ㅢui ㅣi"
+const model_finals = "-ㄱㄲㄳㄴㄵㄶㄷㄹㄺㄻㄼㄽㄾㄿㅀㅁㅂㅄㅅㅆㅇㅈㅊㅋㅌㅍㅎ"
+const model_stays = "ㄱk ㄲk ㄳk ㄺk ㅋk ㄴn ㄵn ㄶn ㄷt ㅅt ㅆt ㅈt ㅊt ㅌt ㅎt ㄹl ㄼl ㄽl ㄾl ㅀl ㅁm ㄻm ㅂp ㅄp ㅍp ㄿp ㅇng -"
+const model_pairs = "ㄳㄱㅅ ㄵㄴㅈ ㄺㄹㄱ ㄻㄹㅁ ㄼㄹㅂ ㄽㄹㅅ ㄾㄹㅌ ㄿㄹㅍ ㅄㅂㅅ"
+
+fn look_up(pairs: Str, key: Str) -> Text? {
+  pairs.words().filter_map(pair => pair.strip_prefix(key)).first().map(found => "{found}")
+}
+
+fn spelled(pairs: Str, key: Str) -> Text { look_up(pairs, key) else panic("{key} isn't listed") }
+
+fn letter_at(pairs: Str, index: Int) -> Text { pairs.words().list()[index][..3] }
+
+fn model_between(final: Str, initial: Str, vowel: Str) -> Text {
+  without_hieut = look_up("ㅎ- ㄶㄴ ㅀㄹ", final)
+  if initial == "ㅇ" {
+    left: Text = without_hieut else final
+    if left == "-" or left == "ㅇ" { return spelled(model_stays, left) }
+    (stays, moves): (Text, Text) = if look_up(model_pairs, left) is some(two) {
+      (two[..3], two[3..])
+    } else {
+      ("-", left)
+    }
+
+    softened = if vowel == "ㅣ" { look_up("ㄷj ㅌch", moves) } else { none }
+    return spelled(model_stays, stays) + (softened else spelled(model_initials, moves))
+  }
+
+  if without_hieut is some(left) and look_up("ㄱk ㄷt ㅈch ㅅs", initial) is some(sound) {
+    return spelled(model_stays, left) + sound
+  }
+
+  var before = spelled(model_stays, final), after = spelled(model_initials, initial)
+  if before + initial is "lㄹ" | "lㄴ" | "nㄹ" { return "ll" }
+  if "ㄴㄹㅁ".contains(initial) and before is "k" | "t" | "p" {
+    before = spelled("kng tn pm", before)
+  }
+
+  if initial == "ㄹ" and final != "-" { after = "n" }
+  before + after
+}
+
+fn model(syllables: [Syllable]) -> Text {
+  var reading = "", final = "-"
+  for syllable in syllables {
+    vowel = letter_at(model_vowels, syllable.vowel_index)
+    reading.add(model_between(final, letter_at(model_initials, syllable.initial_index), vowel))
+    reading.add(spelled(model_vowels, vowel))
+    final = "{model_finals.char_list()[syllable.final_index]}"
+  }
+
+  reading + spelled(model_stays, final)
+}
+
+test "every final meets every initial and vowel as the ticket says" {
+  for final_index in 0..28 {
+    for initial_index in 0..19 {
+      for vowel_index in 0..21 {
+        syllable = Syllable { initial_index, vowel_index, final_index }
+        expect reading_of([syllable, syllable]) == model([syllable, syllable])
+      }
+    }
+  }
+}
+
+test "so do the syllables of any word" (spelling: Spelling) {
+  expect reading_of(spelling) == model(spelling)
+}

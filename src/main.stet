@@ -1,9 +1,10 @@
-// remodel [WORD...] [-o FILE]
+// remodel [WORD[/READING][=MEANING]...] [--list] [-o FILE]
 import cli
 import io
 import system
 import ./building
 import ./courtyard
+import ./entries
 import ./film
 import ./hangul { Word }
 import ./people
@@ -12,14 +13,17 @@ import ./plan
 
 // Writes a looping SVG in which a wooden model of each Korean word is rebuilt as the next.
 data Options {
-  words: List<Text>,  // words in Hangul, such as 곰 문
+  words: List<Text>,  // words in Hangul, such as 곰 문, 곰=bear or 꽃잎/kkonnip=petal
+  list: Bool,         // write each word, its reading and its meaning instead of the picture
   out: cli.File?,     // save the picture here instead of printing it
 }
 
 Options is cli.Cli { words as "WORD", out as "-o --out" }
 
-// Bear, door, day, moon, sea, wharf, courtyard and park.
-const default_words = "곰 문 날 달 바다 부두 마당 공원"
+const default_words: List<Text> = [
+  "곰=bear", "문=door", "날=day", "달=moon", "바다=sea", "부두=wharf", "마당=courtyard",
+  "공원=park",
+]
 
 fn draw(words: [Word]) -> Text {
   plot_count = words.map(word => word.syllables.size).max() else panic("there are no words")
@@ -36,17 +40,18 @@ fn report(exit_code: u8, message: Str) -> u8 {
 
 fn main() -> u8 {
   options = cli.read<Options>("remodel") catch e { return cli.report(e) }
-  text = if options.words.is_empty() { default_words } else { options.words.join(" ") }
-  words = hangul.read_words(text) catch e {
-    return report(
-      2,
-      "can't build \"{e.word}\": \"{e.char}\" isn't a whole Hangul syllable, like 곰",
-    )
+  arguments = if options.words.is_empty() { default_words } else { options.words }
+  given = arguments.flat_map(argument => entries.read_argument(argument)) catch e {
+    return report(2, match e {
+      hangul.NotASyllable(bad) =>
+        "can't build \"{bad.word}\": \"{bad.char}\" isn't a whole Hangul syllable, like 곰"
+      entries.BadEntry(bad) => bad.message()
+    })
   }
 
-  if words.is_empty() { return report(2, "the words are blank") }
+  if given.is_empty() { return report(2, "the words are blank") }
 
-  svg = draw(words)
-  io.save_or_print(options.out?.path(), add => add(svg)) catch e { return report(1, "{e}") }
+  output = if options.list { entries.list(given) } else { draw(given.map(entry => entry.word)) }
+  io.save_or_print(options.out?.path(), add => add(output)) catch e { return report(1, "{e}") }
   0
 }

@@ -46,6 +46,56 @@ test "with no words it uses its own, and quoted words are split at spaces" with 
   })
 }
 
+fn check_list(arguments: Str, lines: [Str]) {
+  with_tool(() => {
+    expected = lines.join("\n") + "\n"
+    expect run_command("--list {arguments}") == CommandResult { stdout: expected }
+    expect run_command("--list {arguments} -o words.txt") == CommandResult {}
+    expect read_file("words.txt") == expected
+  })
+}
+
+test "the default words are listed with their meanings" with scenarios {
+  check_list("", [
+    "곰\tgom\tbear", "문\tmun\tdoor", "날\tnal\tday", "달\tdal\tmoon", "바다\tbada\tsea",
+    "부두\tbudu\twharf", "마당\tmadang\tcourtyard", "공원\tgongwon\tpark",
+  ])
+}
+
+test "a list has what each word was given, and works out the other readings" with scenarios {
+  check_list(
+    "'곰 문= front door ' 꽃잎/kkonnip=petal '한강/Han-gang 날=day/blade' 눈=eye 눈=snow"
+      + " '곰=Bär & <熊>' '정=a bond that grows slowly'",
+    [
+      "곰\tgom",
+      "문\tmun\tfront door",
+      "꽃잎\tkkonnip\tpetal",
+      "한강\tHan-gang",
+      "날\tnal\tday/blade",
+      "눈\tnun\teye",
+      "눈\tnun\tsnow",
+      "곰\tgom\tBär & <熊>",
+      "정\tjeong\ta bond that grows slowly",
+    ],
+  )
+}
+
+test "a bad meaning or reading is refused by name, and nothing is written" with scenarios {
+  (arguments, message) = each(
+    ("'정=a bond that grows, slowly'", `the meaning "a bond that grows, slowly" needs 1 to 24`),
+    ("--list '곰=bear 문=door'", `the meaning "bear 문=door" needs 1 to 24`),
+    ("곰 꽃잎/=petal", `the reading "" needs 1 to 40`),
+    ("곰 =bear", `the meaning "bear" has to follow a word`),
+    ("곰 /gom", `the reading "gom" has to follow a word`),
+  )
+
+  with_tool(() => {
+    result = run_command("{arguments} -o cards.svg")
+    expect result.exit_code == 2 and result.stdout == "" and read_file("cards.svg") is none
+    expect result.stderr.starts_with("remodel: {message}")
+  })
+}
+
 // Where a spot in the picture would be, if it were on the front of a letter.
 fn on_facade(spot: Spot) -> Point {
   (x, y) = (camera.spot(vec3(1.0, 0.0, 0.0)), camera.spot(vec3(0.0, 1.0, 0.0)))

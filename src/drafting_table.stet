@@ -41,10 +41,14 @@ pub fn definitions() -> Html {
     """
 }
 
-pub fn draw(yard: Courtyard, plot_count: Int) -> Html {
+// The z beyond the rule, from which the table is bare.
+pub fn bare_from(yard: Courtyard) -> F64 { sheet_under(yard).front + 9.0 }
+
+// `added_height` is how far the picture has grown downward, which the boards have to fill too.
+pub fn draw(yard: Courtyard, plot_count: Int, added_height: F64) -> Html {
   sheet = sheet_under(yard)
   (width, length) = (sheet.right - sheet.left, sheet.front - sheet.back)
-  extent = 4.0 * (width + length)
+  extent = 4.0 * (width + length) + added_height / camera.down.z
   """
     <g transform="{camera.plane(vec3(0.0, 0.0, 0.0), world_axes[0], world_axes[2])}">
     <rect x="{-extent}" y="{-extent}" width="{2.0 * extent}" height="{2.0 * extent}" fill="url(#boards)"/>

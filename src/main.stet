@@ -1,12 +1,12 @@
-// remodel [WORD[/READING][=MEANING]...] [--list] [-o FILE]
+// remodel [WORD[/READING][=MEANING]...] [--cards] [--list] [-o FILE]
 import cli
 import io
 import system
 import ./building
 import ./courtyard
-import ./entries
+import ./entries { Entry }
 import ./film
-import ./hangul { Word }
+import ./hangul
 import ./people
 import ./picture
 import ./plan
@@ -14,6 +14,7 @@ import ./plan
 // Writes a looping SVG in which a wooden model of each Korean word is rebuilt as the next.
 data Options {
   words: List<Text>,  // words in Hangul, such as 곰 문, 곰=bear or 꽃잎/kkonnip=petal
+  cards: Bool,        // lay out a card for each word, as any meaning or reading does
   list: Bool,         // write each word, its reading and its meaning instead of the picture
   out: cli.File?,     // save the picture here instead of printing it
 }
@@ -25,13 +26,15 @@ const default_words: List<Text> = [
   "공원=park",
 ]
 
-fn draw(words: [Word]) -> Text {
+fn draw(given: [Entry], has_cards: Bool) -> Text {
+  words = given.map(entry => entry.word)
   plot_count = words.map(word => word.syllables.size).max() else panic("there are no words")
   planned = plan.for_words(words.map(word => building.slots_of(word, plot_count)))
   yard = courtyard.lay_out(planned, plot_count)
   title = words.map(word => word.text).join(" → ")
   filmed = film.choreograph(planned, yard.seats)
-  picture.draw(title, filmed, people.populate(yard, filmed), yard, plot_count)
+  carded = if has_cards { given } else { given[..0] }
+  picture.draw(title, filmed, people.populate(yard, filmed), yard, plot_count, carded)
 }
 
 fn report(exit_code: u8, message: Str) -> u8 {
@@ -51,7 +54,10 @@ fn main() -> u8 {
 
   if given.is_empty() { return report(2, "the words are blank") }
 
-  output = if options.list { entries.list(given) } else { draw(given.map(entry => entry.word)) }
+  // The default words' own meanings don't ask for cards.
+  has_cards =
+    options.cards or (not options.words.is_empty() and given.any(entry => entry.is_annotated()))
+  output = if options.list { entries.list(given) } else { draw(given, has_cards) }
   io.save_or_print(options.out?.path(), add => add(output)) catch e { return report(1, "{e}") }
   0
 }

@@ -50,7 +50,7 @@ fn check_list(arguments: Str, lines: [Str]) {
   with_tool(() => {
     expected = lines.join("\n") + "\n"
     expect run_command("--list {arguments}") == CommandResult { stdout: expected }
-    expect run_command("--list {arguments} -o words.txt") == CommandResult {}
+    expect run_command("--list --cards {arguments} -o words.txt") == CommandResult {}
     expect read_file("words.txt") == expected
   })
 }
@@ -84,7 +84,7 @@ test "a bad meaning or reading is refused by name, and nothing is written" with 
   (arguments, message) = each(
     ("'정=a bond that grows, slowly'", `the meaning "a bond that grows, slowly" needs 1 to 24`),
     ("--list '곰=bear 문=door'", `the meaning "bear 문=door" needs 1 to 24`),
-    ("곰 꽃잎/=petal", `the reading "" needs 1 to 40`),
+    ("--cards 곰 꽃잎/=petal", `the reading "" needs 1 to 40`),
     ("곰 =bear", `the meaning "bear" has to follow a word`),
     ("곰 /gom", `the reading "gom" has to follow a word`),
   )
@@ -93,6 +93,39 @@ test "a bad meaning or reading is refused by name, and nothing is written" with 
     result = run_command("{arguments} -o cards.svg")
     expect result.exit_code == 2 and result.stdout == "" and read_file("cards.svg") is none
     expect result.stderr.starts_with("remodel: {message}")
+  })
+}
+
+fn cards_from(arguments: Str) -> List<Text> {
+  expect run_command("{arguments} -o cards.svg") == CommandResult {}
+  svg = read_file("cards.svg") else panic("nothing was saved")
+  Player(svg).cards().map(card => card.lines.map(line => line.text).join(": "))
+}
+
+test "there are cards with --cards, a meaning or a reading, and not otherwise" with scenarios {
+  with_tool(() => {
+    expect cards_from("--cards 곰 문") == ["gom", "mun"]
+    expect cards_from("곰 문/moon") == ["gom", "moon"]
+    expect cards_from("눈=eye 눈=snow '비=rain & <mist>'")
+      == ["nun: eye", "nun: snow", "bi: rain & <mist>"]
+    expect cards_from("--cards").join(", ")
+      == "gom: bear, mun: door, nal: day, dal: moon, bada: sea, budu: wharf, madang: courtyard, gongwon: park"
+    expect cards_from("곰 문").is_empty() and cards_from("").is_empty()
+  })
+}
+
+// All that's in the file after the title, apart from the cards and the size of the table.
+fn model_in(svg: Str) -> List<Str> {
+  model = svg.cut_text("<g id=\"cards\"").0.trim_suffix("</svg>\n")
+  model.split('\n').list()[1..].filter(line => not line.contains("url(#boards)"))
+}
+
+test "cards change nothing about the timber or the people" (spellings: Spellings) with scenarios {
+  set_time_limit(120s)
+  words = words_of(spellings).map(word => word.text)
+  with_tool(() => {
+    (plain, carded) = (run_command(words.join(" ")), run_command(words.join("/a=b ") + " --cards"))
+    expect carded != plain and model_in(carded.stdout) == model_in(plain.stdout)
   })
 }
 

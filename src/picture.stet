@@ -1,8 +1,10 @@
 // Puts the whole SVG together.
 import markup
 import vectors { vec2 }
+import ./cards
 import ./courtyard { Courtyard }
 import ./drafting_table
+import ./entries { Entry }
 import ./figure
 import ./film { Film }
 import ./fixtures
@@ -17,7 +19,15 @@ import ./woodwork
 // Something that moves: how it's drawn, and the space that it fills at each tick.
 data Thing { drawing: Html, shadow: Html, solids: List<Solid> }
 
-pub fn draw(title: Str, film: Film, people: [Person], yard: Courtyard, plot_count: Int) -> Text {
+// `carded` has an entry for each of the film's words, or none at all for a picture without cards.
+pub fn draw(
+  title: Str,
+  film: Film,
+  people: [Person],
+  yard: Courtyard,
+  plot_count: Int,
+  carded: [Entry] = [],
+) -> Text {
   var things = List.filled_by(film.tracks.size, index => {
     track = film.tracks[index]
     keys = Keys.of(track)
@@ -38,7 +48,14 @@ pub fn draw(title: Str, film: Film, people: [Person], yard: Courtyard, plot_coun
   }
 
   frame = frame_around(things, drafting_table.landmarks(yard) + fixtures.landmarks(plot_count))
-  (corner, size) = (frame.low, frame.high - frame.low)
+  var foreground: Html = "", added_height = 0.0
+  if not carded.is_empty() {
+    spread = cards.lay_out(carded, frame, drafting_table.bare_from(yard))
+    foreground = spread.draw()
+    added_height = max(spread.bottom() - frame.high.y, 0.0)
+  }
+
+  (corner, size) = (frame.low, frame.high - frame.low + vec2(0.0, added_height))
   var drawings = List<Html>()
   for index, thing in things { drawings.push("<g id='thing-{index}'>{thing.drawing}</g>\n") }
 
@@ -48,10 +65,10 @@ pub fn draw(title: Str, film: Film, people: [Person], yard: Courtyard, plot_coun
     <defs>
     <filter id="soft"><feGaussianBlur stdDeviation="2.6"/></filter>
     {drafting_table.definitions()}{fixtures.definitions()}{woodwork.definitions()}{drawings}</defs>
-    {drafting_table.draw(yard, plot_count)}
+    {drafting_table.draw(yard, plot_count, added_height)}
     <g color="#0b1a2c" fill="currentColor" opacity=".36" filter="url(#soft)">{fixtures.shadows(plot_count)}{things.map(thing => thing.shadow)}</g>
     {fixtures.draw(yard, plot_count)}
-    {stack(things, film.duration)}</svg>
+    {stack(things, film.duration)}{foreground}</svg>
     """
   page.xml() + "\n"
 }

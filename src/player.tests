@@ -1,9 +1,9 @@
 // Plays the SVG as a browser would, and says what's painted where. It only knows the part of SVG
-// that moving things are drawn with, and shares no code with what writes them.
+// that moving things and cards are drawn with, and shares no code with what writes them.
 import vectors { vec2 }
 import ./view { Spot }
 
-// A path, a rectangle or a circle, with its points where the transforms put them.
+// A path, a rectangle, a circle or a line of text, with its points where the transforms put them.
 pub data Mark { tag: Text, points: List<Spot> }
 
 // `number` is the one in the thing's id.
@@ -37,6 +37,39 @@ pub fn Player.shadows(self, tick: Int) -> List<List<Mark>> {
     else panic("there are no shadows")
   group.children.map(element => @marks(element, tick))
 }
+
+// `size` is the font's, in the direction where it's squashed most.
+pub data Lettering { text: Text, corners: List<Spot>, size: F64 }
+pub data PaperCard { corners: List<Spot>, lines: List<Lettering> }
+
+pub fn Player.cards(self) -> List<PaperCard> {
+  group = @root.children.first_where(element => element.attribute("id") == "cards") else return []
+  expect group.last_tick() == 0 and group.attribute("text-anchor") == "middle"
+  group.children.map(card => {
+    matrix = card.numbers_at("transform", 0)
+    squash = List
+        .filled_by(180, degrees => {
+          angle = F64(degrees).to_radians()
+          (
+            vec2(matrix[0], matrix[1]) * angle.cos() + vec2(matrix[2], matrix[3]) * angle.sin()
+          ).length()
+        })
+        .min()
+      else panic("there are angles")
+
+    lines = card.children.filter(child => child.tag == "text").map(line => Lettering {
+      text: line.text,
+      corners: line.points(0).map(point => transformed("matrix", matrix, point)),
+      size: line.numbers_at("font-size", 0)[0] * squash,
+    })
+
+    // The paper is painted over its shadow.
+    paper = @marks(card, 0).last_where(mark => mark.tag == "rect") else panic("there's no paper")
+    PaperCard { corners: paper.points, lines }
+  })
+}
+
+pub fn Player.width(self) -> F64 { numbers(@root.attribute("viewBox"))[2] }
 
 pub fn Player.is_in_frame(self, spot: Spot) -> Bool {
   [left, top, width, height] = numbers(@root.attribute("viewBox")) else panic("there's no frame")
@@ -77,6 +110,7 @@ type Element {
   attributes: Map<Text, Text>,
   animations: Map<Text, List<Key>> = Map(),
   children: List<Element> = [],
+  text: Text = "",
 }
 
 fn Element.attribute(self, name: Str) -> Str { @attributes.get(name) else "" }
@@ -110,10 +144,24 @@ fn Element.points(self, tick: Int) -> List<Spot> {
     return @numbers_at("d", tick).chunks(2).map(pair => vec2(pair[0], pair[1]))
   }
 
+  // A font is taken to reach its whole size above the baseline, and 0.3 of it below.
+  if @tag == "text" {
+    [x, y, size, length] = ["x", "y", "font-size", "textLength"].flat_map(
+      name => @numbers_at(name, tick)
+    ) else panic("a line has no size")
+    return corners(x - length / 2.0, y - size, length, 1.3 * size)
+  }
+
   if @tag != "rect" { return [vec2(0.0, 0.0)] }
 
-  [x, y, width, height] = ["x", "y", "width", "height"].flat_map(name => @numbers_at(name, tick))
+  [x, y] =
+    ["x", "y"].map(name => @numbers_at(name, tick).first() else 0.0) else panic("there are two")
+  [width, height] = ["width", "height"].flat_map(name => @numbers_at(name, tick))
     else panic("a rectangle has no size")
+  corners(x, y, width, height)
+}
+
+fn corners(x: F64, y: F64, width: F64, height: F64) -> List<Spot> {
   [vec2(x, y), vec2(x + width, y), vec2(x + width, y + height), vec2(x, y + height)]
 }
 
@@ -129,8 +177,11 @@ fn numbers(text: Str) -> List<F64> {
 fn parse(svg: Str) -> Element {
   var open: List<Element> = [Element { tag: "", attributes: Map() }]
   for part in svg.split('<') {
-    (inside, some(_)) = part.cut('>') else continue
-    if not inside.starts_with("/") { open.push(start_tag(inside)) }
+    (inside, some(text)) = part.cut('>') else continue
+    if not inside.starts_with("/") {
+      open.push(Element { ..start_tag(inside), text: unescaped(text) })
+    }
+
     if not inside.starts_with("/") and not inside.ends_with("/") { continue }
 
     closed = open.pop() else panic("nothing is open")
@@ -149,6 +200,29 @@ fn parse(svg: Str) -> Element {
 
   open[0].child_where("svg")
 }
+
+fn unescaped(text: Str) -> Text {
+  text
+    .replace("&lt;", "<")
+    .replace("&gt;", ">")
+    .replace("&quot;", "\"")
+    .replace("&#39;", "'")
+    .replace("&amp;", "&")
+}
+
+// Whether two convex shapes have a gap between them.
+pub fn are_apart(a: [Spot], b: [Spot]) -> Bool { has_parting_edge(a, b) or has_parting_edge(b, a) }
+
+fn has_parting_edge(shape: [Spot], other: [Spot]) -> Bool {
+  List.filled_by(shape.size, at => at).any(at => other.all(spot => is_beyond(spot, shape, at)))
+}
+
+// A shape's corners go clockwise, as a rectangle's do.
+fn is_beyond(spot: Spot, shape: [Spot], edge: Int) -> Bool {
+  (shape[(edge + 1) % shape.size] - shape[edge]).cross(spot - shape[edge]) < 0.0
+}
+
+pub fn PaperCard.has(self, spot: Spot) -> Bool { not has_parting_edge(@corners, [spot]) }
 
 fn start_tag(inside: Str) -> Element {
   quoted = inside.replace("\"", "'")

@@ -1,8 +1,11 @@
 // Words and helpers for the other modules' tests.
 import ./building { Slot }
 import ./courtyard { Courtyard }
+import ./entries { Entry }
 import ./film { Film }
 import ./hangul { Syllable, Word }
+import ./people
+import ./picture
 import ./plan
 import ./timber { Piece, Point, depth }
 
@@ -36,6 +39,16 @@ pub fn yard_for(words: [List<Slot>]) -> Courtyard {
 
 pub fn filmed(words: [List<Slot>]) -> Film {
   film.choreograph(plan.for_words(words), yard_for(words).seats)
+}
+
+pub fn entries_of(arguments: [Str]) -> List<Entry> {
+  arguments.flat_map(argument => entries.read_argument(argument))
+}
+
+pub fn with_cards(given: [Entry]) -> Text {
+  words = built(given.map(entry => entry.word))
+  (yard, loop_film) = (yard_for(words), filmed(words))
+  picture.draw("", loop_film, people.populate(yard, loop_film), yard, plot_count_of(words), given)
 }
 
 // Whether a point is inside the wood, once that's grown by the margin. This doesn't use the planes

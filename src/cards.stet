@@ -5,6 +5,7 @@ import unicode
 import vectors { Vec2, vec2, vec3 }
 import ./entries { Entry }
 import ./layers { Bounds }
+import ./marker { Station }
 import ./solid { world_axes }
 import ./view { Spot, camera, number }
 
@@ -16,7 +17,7 @@ const margin = 40.0
 const gap = 24.0
 const padding = 22.0
 const least_width = 150.0
-const top_band = 28.0
+const top_band = 28.0  // left blank for the marker
 const reading_size = 22.0
 const meaning_size = 20.0
 
@@ -76,7 +77,13 @@ fn Card.of(entry: Entry) -> Card {
 }
 
 // The cards as they're laid out. All are cut to one size, and the first has a corner at `origin`.
-pub type Spread { cards: List<Card>, size: Place, columns: Int, origin: Spot, pixel: F64 }
+pub type Spread {
+  cards: List<Card>,
+  size: Place,
+  columns: Int,
+  origin: Spot,
+  pub readonly pixel: F64,
+}
 
 // Centers the cards across the frame, where they're nearer than the z of `back`.
 pub fn lay_out(entries: [Entry], frame: Bounds, back: F64) -> Spread {
@@ -110,6 +117,15 @@ fn Spread.spot(self, card: Int, place: Place) -> Spot {
   down = F64(card / @columns) * (@size.y + gap)
   across = F64(card % @columns) * (@size.x + gap) + lean * down
   @origin + (along * (across + place.x) + toward * (down + place.y)) * @pixel
+}
+
+// The marker keeps to the cards' blank bands, and changes rows where it's left of every card.
+pub fn Spread.stations(self) -> List<Station> {
+  lane = top_band / 2.0
+  List.filled_by(@cards.size, card => Station {
+    stand: @spot(card, vec2(@size.x / 2.0, lane)),
+    row_end: @spot(card - card % @columns, vec2(-lean * @size.y - 8.0, lane)),
+  })
 }
 
 // How far down the picture has to reach.

@@ -10,6 +10,7 @@ import ./film { Film }
 import ./fixtures
 import ./keyframes { Keys }
 import ./layers { Bounds }
+import ./marker
 import ./people { Person }
 import ./solid { Solid, Sweep }
 import ./timber { Point }
@@ -51,7 +52,8 @@ pub fn draw(
   var foreground: Html = "", added_height = 0.0
   if not carded.is_empty() {
     spread = cards.lay_out(carded, frame, drafting_table.bare_from(yard))
-    foreground = spread.draw()
+    spots = marker.track(film.rests, spread.stations())
+    foreground = "{spread.draw()}{marker.draw(spots, spread.pixel)}"
     added_height = max(spread.bottom() - frame.high.y, 0.0)
   }
 

@@ -69,6 +69,19 @@ pub fn Player.cards(self) -> List<PaperCard> {
   })
 }
 
+// Where the marker's foot is, and a box around it and its shadow.
+pub fn Player.marker(self, tick: Int) -> (Spot, List<Spot>) {
+  group = @root.children.first_where(element => element.attribute("id") == "marker")
+    else panic("there's no marker")
+  foot = transformed("translate", group.children[0].numbers_at("transform", tick), vec2(0.0, 0.0))
+  var low = foot, high = foot
+  for point in @marks(group, tick).flat_map(mark => mark.points) {
+    (low, high) = (low.min(point), high.max(point))
+  }
+
+  (foot, corners(low.x, low.y, high.x - low.x, high.y - low.y))
+}
+
 pub fn Player.width(self) -> F64 { numbers(@root.attribute("viewBox"))[2] }
 
 pub fn Player.is_in_frame(self, spot: Spot) -> Bool {
@@ -150,6 +163,12 @@ fn Element.points(self, tick: Int) -> List<Spot> {
       name => @numbers_at(name, tick)
     ) else panic("a line has no size")
     return corners(x - length / 2.0, y - size, length, 1.3 * size)
+  }
+
+  if @tag == "ellipse" {
+    [x, y, rx, ry] = ["cx", "cy", "rx", "ry"].map(name => @numbers_at(name, tick).first() else 0.0)
+      else panic("there are four")
+    return corners(x - rx, y - ry, 2.0 * rx, 2.0 * ry)
   }
 
   if @tag != "rect" { return [vec2(0.0, 0.0)] }

@@ -54,13 +54,13 @@ pub fn choreograph(plan: Plan, seats: [Piece?]) -> Film {
   Film { tracks, duration, rests, marked: beam_to_follow(plan, tracks) }
 }
 
-// The ticks rise from the start of the loop to its end.
+// The ticks rise from the start of the loop to its end, at least one whole rest apart.
 pub spec fn are_rests(rests: [Int], duration: Int) -> Bool {
   rests.size > 0
     and rests[0] == 0
     and rests[rests.size - 1] == duration
     and every tick in rests { 0 <= tick <= duration }
-    and every at in 1..rests.size { rests[at - 1] < rests[at] }
+    and every at in 1..rests.size { rests[at - 1] + rest_ticks <= rests[at] }
 }
 
 // Whether each piece is in its place in the word at this tick, or else on its seat.
@@ -95,7 +95,7 @@ fn places_in(stage: Stage, seats: [Piece?], count: Int) -> List<Piece> {
 // Adds the moves to the tracks, with half a rest before and after. Returns how many ticks that is.
 fn record(edit tracks: List<List<Piece>>, traffic: Traffic) -> Int {
   proved require tracks.size == traffic.ends().size
-  claim result > 0 and tracks.size == old tracks.size
+  claim result >= rest_ticks and tracks.size == old tracks.size
   claim every piece, track in tracks {
     track.size == (old tracks)[piece].size + result
       and identical(track[..track.size - result], (old tracks)[piece])

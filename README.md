@@ -10,10 +10,29 @@ and it comes home as the loop closes.
     tmp/main 곰 문 > tmp/bear.svg             # the bear turns over to be a door
     tmp/main 아 우 어 오 -o tmp/vowels.svg    # one vowel swings all the way round
 
-Open the file in a browser. It needs no script and no font, and has only been tried in Chromium.
+Open the file in a browser. It needs no script, and no font except for cards. It has only been tried
+in Chromium.
 Any of the 11,172 modern syllables will do. The exit code is 2 for anything else, and 1 if the
 picture can't be saved. The default loop lasts about two minutes and takes 1.3 MB. It's meant for a
 few words: 100 words of three syllables need about 850 MB of memory, and make a 45 MB file.
+
+## Cards
+
+Paper cards in front of the model can tell a viewer how each word is said and what it means. A brass
+marker stands on the card of the word that the timber spells.
+
+    tmp/main --cards -o tmp/cards.svg                     # the default words, with their meanings
+    tmp/main 곰=bear "문=front door" -o tmp/bear.svg      # a meaning or a reading brings out cards
+    tmp/main --list 한국어 꽃잎/kkonnip=petal             # words, readings and meanings, to proofread
+
+A meaning runs to the end of its argument, and has 1 to 24 code points in any language, with no `=` or
+control character. A reading has 1 to 40 ASCII letters or hyphens. A bad one of either exits 2.
+
+A word with no reading gets one in Revised Romanization, by the four rules in NOTES.md. Those go by
+spelling alone, so some words need their own reading: 꽃잎 is said kkonnip, but comes out as kkochip.
+
+The lettering uses the viewer's fonts, so a meaning needs a font for its language. Each line is set
+to a typewriter's width to keep it on its card, which squeezes very wide characters.
 
 ## How sure it is
 
@@ -27,13 +46,18 @@ few words: 100 words of three syllables need about 850 MB of memory, and make a 
 - In the film, which is every piece's pose at each tenth of a second, the words come in turn, each
   with every piece where the plan has it. Every piece ends the loop where it began, to within
   rounding, though a beam may be end for end.
+- The marker is at a word's card for at least two seconds on each side of the middle of that word's
+  rest, and for 2.8 on a side where the film takes time to change the timber. It ends the loop where
+  it began.
 
 **Where the proofs stop**
 - They start from single characters, and from the pieces that a word is built of. Splitting the text
   into words is only tested, and so is that the pieces spell them.
 - They take the spare pieces' seats as given. That those are in the courtyard, clear of the letters
   and of each other, is only tested.
-- They end at the film. That the SVG shows the film is only tested.
+- They end at the film and the marker's track. That the SVG shows those is only tested.
+- They take the marker's place for each card as given. That it's on that card, how the marker slides,
+  and that the timber rests only at those times are only tested.
 - They cover one moment of each word's rest, and not the movement between.
 - They rely on the test for "the same place, to within rounding" (`Piece.coincides` and
   `end_for_end`), which is itself only tested.
@@ -48,6 +72,7 @@ few words: 100 words of three syllables need about 850 MB of memory, and make a 
 - Each of the 11,172 buildings reads as its own character, to a reader that goes by shapes and
   positions alone (src/reader.tests). Its letters stand apart, with the final on the ground. How
   handsome they are was judged by eye.
+- Readings agree with a second version of the rules, for each final before each initial and vowel.
 - Each syllable with ㅏ swings to ㅜ, and each with a lone ㄴ only gains a roof, as a pair of words.
 
 **Only tested,** on examples and on generated lists of a few short words
@@ -60,19 +85,30 @@ few words: 100 words of three syllables need about 850 MB of memory, and make a 
 - No piece makes a needless trip from the courtyard between rests, or changes size on the way.
 - Nothing jumps, and wood doesn't pass through wood, the table or a person.
 - People are up a second or more before their seat moves.
+- Good meanings and readings are accepted as typed, and bad ones are refused.
+- Cards lie in order, apart, and in front of all that moves. Their lettering is inside them, and 14
+  pixels or more, going by its set width and a font of ordinary height.
+- Whenever the timber rests, the marker is at a card of its word or between two such. It keeps clear
+  of the lettering, and never jumps.
+- Cards change nothing in the SVG of the timber and the people.
 
 **Only tested,** on six lists, the longest of 15 words (test/playback.py)
 - The SVG is well-formed XML, each piece is shown exactly once at all times, and every animation ends
   as it began.
 
-No test opens a browser, or checks the colors, the table or the trees.
+**Only tested,** on the built program (test/cards.py)
+- Every character up to U+FFFD that a meaning may have comes back from an XML parser as typed.
+- Without cards, four lists make the same bytes as they did before there were cards.
+
+No test opens a browser, or checks the colors, the trees or how the table looks.
 
 ## Where things are in src/
 
 | Job | Modules |
 |-|-|
+| Words, readings and meanings | entries, romanization |
 | Words into wooden letters | hangul, timber, letters, building |
 | Which piece goes where | links, showpiece, berths, journeys, plan, courtyard |
 | How and when it gets there | solid, routes, traffic, film, people |
-| The SVG | view, outline, layers, keyframes, woodwork, figure, fixtures, drafting_table, picture |
+| The SVG | view, outline, layers, keyframes, woodwork, figure, fixtures, drafting_table, cards, marker, picture |
 | Steps for the proofs of berths, journeys and plan | lemmas/ |

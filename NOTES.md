@@ -22,9 +22,13 @@ None.
 7. Nobody is left sitting when their seat is taken away.
 8. Whenever the timber rests, the marker is at a card of the word that it spells, or on its way
    between two such cards.
-9. Cards never change how timber or people move. Without cards, the file is byte for byte what it
-   was before there were any.
+9. Cards never change how timber or people move. Without cards, and at the usual rest, the file is
+   byte for byte what it was before there were any.
 10. Every accepted meaning shows as typed, and none can break the picture.
+11. Each word rests for exactly the time that I asked, counting round the loop.
+12. Between rests, the timber takes the same routes at the same speed, whatever the rest.
+13. Without `--rest`, or with `--rest 5.6`, the file is byte for byte what it was before there was
+    such an option, with or without cards.
 
 ## Other rules
 - Words are made of whole syllables. A lone letter such as ㅏ is refused, so write 아.
@@ -44,8 +48,16 @@ None.
   and the 학 of `학교 학생 양` doesn't stand still.
 - When three pieces each hide part of the next, SVG can't paint them all correctly. For that moment,
   the thinnest of the overlaps is painted the wrong way round.
-- Each word rests for 5.6 seconds. The loop starts in the middle of the first word's rest.
-- The same words always make the same file.
+- The same words and options always make the same file.
+
+### Rests
+- `--rest` takes 1 to 60 seconds, as ASCII digits with at most one decimal place, and is 5.6 if it's
+  left out. A point needs a digit on each side, so `3.` is refused. Leading zeros are allowed.
+- Any other value exits 2 with a message that says "rest", and writes nothing, even with `--list`.
+- The loop starts in the middle of the first word's rest. An odd tenth goes at the end of the loop.
+- A repeated word rests once for each time that it's given.
+- People keep their own pace, whatever the rest. If a seat is back for less than 4.6 seconds, which is
+  too short to sit down and get clear again, its person stays standing beside it.
 
 ### Meanings and readings
 - A reading (`꽃잎/kkonnip`) and a meaning (`곰=bear`) follow their word with no space between, the
@@ -80,5 +92,6 @@ None.
 - The brass marker stands on the far edge of the resting word's card, and keeps clear of all
   lettering. It slides to the next for as long as the timber moves, going round the left end to change
   rows. It never jumps, and is home as the loop closes.
-- Where a word repeats, also from last to first, the marker moves on in 1.5 seconds while the timber
-  stays still. It stands at least four seconds at every card, counting round the loop.
+- Where a word repeats, also from last to first, the marker moves on while the timber stays still.
+  That takes 1.5 seconds, or half the rest if that's less, rounded down to a tenth. It stands at its
+  cards for all the remaining time.

@@ -1,5 +1,5 @@
 // The people in the courtyard. Each has a favorite seat. Shortly before it's needed they get up,
-// step aside and bow as it leaves, and they sit down again when it's back.
+// step aside and bow as it leaves, and they sit down again when it's back for long enough.
 import math { tau }
 import vectors { vec3 }
 import ./courtyard { Courtyard, footprint }
@@ -58,9 +58,6 @@ pub fn populate(yard: Courtyard, filmed: Film) -> List<Person> {
 const arrival_ticks = 20
 const departure_ticks = 26
 
-// A seat stays for at least one word's rest, which is long enough for both.
-expect arrival_ticks + departure_ticks < film.rest_ticks
-
 // `is_home` says when the seat is there, and `side` is 1 to step aside to the right or -1 to the
 // left.
 fn visit(is_home: [Bool], feet: Point, side: F64) -> List<Stance> {
@@ -76,6 +73,9 @@ fn visit(is_home: [Bool], feet: Point, side: F64) -> List<Stance> {
     if not is_home[now] {
       return Stance { ..waiting, bow: ease(since[now], 0, 7) - ease(since[now], 12, 8) }
     }
+
+    // They don't come back to a seat that will leave before they could sit down and get clear.
+    if since[now] + until[now] < arrival_ticks + departure_ticks { return waiting }
 
     if until[now] > departure_ticks {
       walked = ease(since[now], 0, 11)

@@ -2,6 +2,11 @@ import ./building { Slot }
 import ./figure { Part }
 import ./samples { Spellings, built, built_from, filmed, is_inside, words_of, yard_for }
 
+fn check_no_jump(now: Stance, next: Stance) {
+  expect (next.feet - now.feet).length() < 0.4 and (next.heading - now.heading).abs() < 45.0
+  expect (next.sitting - now.sitting).abs() < 0.25 and (next.bow - now.bow).abs() < 0.25
+}
+
 fn check(words: [List<Slot>]) {
   (yard, loop_film) = (yard_for(words), filmed(words))
   for person in populate(yard, loop_film) {
@@ -9,8 +14,7 @@ fn check(words: [List<Slot>]) {
     expect person.stances[0] == person.stances[loop_film.duration]
     for tick in 0..loop_film.duration {
       (now, next) = (person.stances[tick], person.stances[tick + 1])
-      expect (next.feet - now.feet).length() < 0.4 and (next.heading - now.heading).abs() < 45.0
-      expect (next.sitting - now.sitting).abs() < 0.25 and (next.bow - now.bow).abs() < 0.25
+      check_no_jump(now, next)
 
       // Whoever is sitting, even partly, has a seat under them that isn't about to move.
       if now.sitting > 0.0 {
@@ -51,6 +55,21 @@ test "someone sits on the spare roof of ㄷ, bows as it goes, and comes back" {
   stances = populate(yard_for(words), loop_film)[0].stances
   expect stances.any(stance => stance.sitting == 1.0) and stances.any(stance => stance.bow == 1.0)
   expect stances[loop_film.duration / 2].sitting == 0.0
+}
+
+test "a seat is sat on if it stays for 4.6 seconds, and otherwise its person keeps standing aside" {
+  (stay, side) = (each(10..=60), each(1.0, -1.0))
+
+  // The stay may lie across the end of the loop.
+  arrival = each(0, 40, 145)
+  is_home = List.filled_by(150, tick => (tick - arrival).floor_mod(150) <= stay)
+  stances = visit(is_home, vec3(0.0, 0.0, 0.0), side)
+  for tick in 0..150 { check_no_jump(stances[tick], stances[tick + 1]) }
+  if stay >= 46 {
+    expect stances.any(stance => stance.sitting == 1.0)
+  } else {
+    expect stances.all(stance => stance.sitting == 0.0 and stance.feet == stances[0].feet)
+  }
 }
 
 expect ticks_unchanged([true, false, false, true, true]) == [2, 0, 1, 0, 1]

@@ -5,8 +5,8 @@ import ./solid { Solid, Sweep }
 import ./timber { Piece }
 import ./traffic { Traffic }
 
-// How long each word stands still, which gives people time to sit down.
-pub const rest_ticks = 56
+// How long each word stands still. The limits, of 1 and 60 seconds, come from the ticket.
+pub type RestTicks = Int where 10 <= it <= 600
 
 pub data Film {
   // Each piece's poses, from tick 0 to `duration`, which is tick 0 again.
@@ -14,12 +14,13 @@ pub data Film {
   duration: Int,
   // The tick in the middle of each word's rest, and then the first word's again.
   rests: List<Int>,
+  rest_ticks: RestTicks,
   // The beam that the viewer is invited to follow.
   marked: Int,
 }
 
 // The loop begins and ends in the middle of the first word's rest.
-pub fn choreograph(plan: Plan, seats: [Piece?]) -> Film {
+pub fn choreograph(plan: Plan, seats: [Piece?], rest_ticks: RestTicks) -> Film {
   proved require plan.shifts_all()
 
   // Every piece has a pose at every tick, and ends the loop where it began.
@@ -29,15 +30,16 @@ pub fn choreograph(plan: Plan, seats: [Piece?]) -> Film {
   }
 
   // The words rest in turn, each with every piece where the plan has it.
-  claim result.rests.size == plan.stages.size + 1
-  claim are_rests(result.rests, result.duration)
+  claim result.rests.size == plan.stages.size + 1 and result.rest_ticks == rest_ticks
+  claim are_rests(result.rests, result.duration, rest_ticks)
   claim every word, stage in plan.stages { shows(result.tracks, result.rests[word], stage, seats) }
 
   homes = places_in(plan.stages[0], seats, plan.kinds.size)
   var tracks = homes.map(home => List.filled(1, home))
   var duration = 0, rests: List<Int> = [0]
   for word in 0..plan.stages.size {
-    invariant tracks.size == homes.size and rests.size == word + 1 and are_rests(rests, duration)
+    invariant tracks.size == homes.size and rests.size == word + 1
+    invariant are_rests(rests, duration, rest_ticks)
     invariant every piece, track in tracks {
       track.size == duration + 1 and identical(track[0], homes[piece])
     }
@@ -47,15 +49,15 @@ pub fn choreograph(plan: Plan, seats: [Piece?]) -> Film {
 
     goals = places_in(plan.after(word), seats, plan.kinds.size)
     traffic = remodel(plan, word, goals, tracks.map(track => track[duration]))
-    duration += record(edit tracks, traffic)
+    duration += record(edit tracks, traffic, rest_ticks)
     rests.push(duration)
   }
 
-  Film { tracks, duration, rests, marked: beam_to_follow(plan, tracks) }
+  Film { tracks, duration, rests, rest_ticks, marked: beam_to_follow(plan, tracks) }
 }
 
 // The ticks rise from the start of the loop to its end, at least one whole rest apart.
-pub spec fn are_rests(rests: [Int], duration: Int) -> Bool {
+pub spec fn are_rests(rests: [Int], duration: Int, rest_ticks: Int) -> Bool {
   rests.size > 0
     and rests[0] == 0
     and rests[rests.size - 1] == duration
@@ -93,7 +95,7 @@ fn places_in(stage: Stage, seats: [Piece?], count: Int) -> List<Piece> {
 }
 
 // Adds the moves to the tracks, with half a rest before and after. Returns how many ticks that is.
-fn record(edit tracks: List<List<Piece>>, traffic: Traffic) -> Int {
+fn record(edit tracks: List<List<Piece>>, traffic: Traffic, rest_ticks: RestTicks) -> Int {
   proved require tracks.size == traffic.ends().size
   claim result >= rest_ticks and tracks.size == old tracks.size
   claim every piece, track in tracks {

@@ -126,15 +126,44 @@ test "곰 turns over on the spot, and takes its time" {
   expect film.tracks.size == 10
   expect film.tracks.all(track => track.all(piece => piece.center.z == 0.0))
   expect film.tracks.all(track => track[film.duration / 2].spin == track[0].spin - 180.0)
-  expect film.duration / 2 - rest_ticks > 5 * routes.ticks_per_second
+  expect film.duration / 2 - film.rest_ticks > 5 * routes.ticks_per_second
 }
 
-test "each word rests for 5.6 seconds, and the loop starts in the middle of that" {
-  film = filmed(built_from("나 다"))
+// How many ticks the timber stands still for, each time that it does.
+fn pauses(film: Film) -> List<Int> {
   is_still =
     List.filled_by(film.duration, tick => film.tracks.all(track => track[tick] == track[tick + 1]))
-  rests = is_still.chunks_by(still => still).filter(run => run[0])
-  expect rests.map(run => F64(run.size) / F64(routes.ticks_per_second)) == [2.8, 5.6, 2.8]
+  is_still.chunks_by(still => still).filter(run => run[0]).map(run => run.size)
+}
+
+// All the pieces' poses at each tick, with the pauses cut out.
+fn movement(film: Film) -> List<List<Piece>> {
+  var poses = List.filled_by(film.duration + 1, tick => film.tracks.map(track => track[tick]))
+  poses.dedup()
+  poses
+}
+
+test "a word rests once for each time that it's given, and the loop starts in the middle of a rest" {
+  expect pauses(filmed(built_from("나 다"), 56)) == [28, 56, 28]
+  expect pauses(filmed(built_from("곰 문"), 10)) == [5, 10, 5]
+  expect pauses(filmed(built_from("날 달 달"), 125)) == [62, 250, 63]
+  expect pauses(filmed(built_from("날 달 날"), 600)) == [300, 600, 900]
+}
+
+test "any words rest for exactly the time asked, and move the same way whatever that is" (
+  spellings: Spellings,
+  rest_ticks: RestTicks,
+) {
+  set_time_limit(120s)
+  words = built(words_of(spellings))
+  var expected = (words + [words[0]]).chunks_by(word => word).map(run => run.size * rest_ticks)
+  expected[0] -= rest_ticks.ceil_div(2)
+  expected[expected.size - 1] -= rest_ticks / 2
+
+  film = filmed(words, rest_ticks)
+  expect pauses(film) == expected
+  expect movement(film) == movement(filmed(words))
+  check_rests(film, words)
 }
 
 test "only the roof moves as ㄴ becomes ㄷ" {

@@ -32,7 +32,7 @@ fn draw(given: [Entry], has_cards: Bool) -> Text {
   planned = plan.for_words(words.map(word => building.slots_of(word, plot_count)))
   yard = courtyard.lay_out(planned, plot_count)
   title = words.map(word => word.text).join(" → ")
-  filmed = film.choreograph(planned, yard.seats)
+  filmed = film.choreograph(planned, yard.seats, rest_ticks: 56)
   carded = if has_cards { given } else { given[..0] }
   picture.draw(title, filmed, people.populate(yard, filmed), yard, plot_count, carded)
 }

@@ -1,18 +1,18 @@
 // The brass weight that stands on the resting word's card, and slides to the next.
 import markup
-import ./film { rest_ticks }
+import ./film { RestTicks }
 import ./keyframes { Keys, transformed }
-import ./routes { ease, ticks_per_second }
+import ./routes { ease }
 import ./view { Spot, number }
 
 // Where the marker stands on a card, and where it leaves that card's row for another.
 pub data Station { stand: Spot, row_end: Spot }
 
-// Where a word repeats, the slide comes out of the rests, and has to leave four seconds of each.
-const repeat_ticks = 15
+// Where a word repeats, the slide comes out of the rests, and takes no more than half of one.
+const max_repeat_ticks = 15
 
 // Returns the marker's spot at each tick of a film with these rests.
-pub fn track(rests: [Int], stations: [Station]) -> List<Spot> {
+pub fn track(rests: [Int], rest_ticks: RestTicks, stations: [Station]) -> List<Spot> {
   require rests.size == stations.size + 1, stations.size > 0
   require rests[0] == 0,
     every word in 0..stations.size { rests[word] + rest_ticks <= rests[word + 1] }
@@ -20,15 +20,16 @@ pub fn track(rests: [Int], stations: [Station]) -> List<Spot> {
   // It has a spot at every tick, and is home as the loop closes.
   claim result.size == rests[stations.size] + 1
   claim identical(result[0], stations[0].stand) and identical(result[result.size - 1], result[0])
-  claim every word in 0..stations.size { keeps_to_cards(result, rests, stations, word) }
+  claim every word in 0..stations.size { keeps_to_cards(result, rests, rest_ticks, stations, word) }
 
   var spots: List<Spot> = [stations[0].stand]
   for word, from in stations {
     invariant spots.size == rests[word] + 1 and identical(spots[0], stations[0].stand)
     invariant identical(spots[rests[word]], stations[word % stations.size].stand)
-    invariant every done in 0..word { keeps_to_cards(spots, rests, stations, done) }
+    invariant every done in 0..word { keeps_to_cards(spots, rests, rest_ticks, stations, done) }
 
-    spots.append(change(from, stations[(word + 1) % stations.size], rests[word + 1] - rests[word]))
+    to = stations[(word + 1) % stations.size]
+    spots.append(change(from, to, rests[word + 1] - rests[word], rest_ticks))
   }
 
   spots
@@ -36,34 +37,41 @@ pub fn track(rests: [Int], stations: [Station]) -> List<Spot> {
 
 // Whether it stays on the word's card after the middle of that word's rest, and is on the next card
 // as long before the middle of the next.
-spec fn keeps_to_cards(spots: [Spot], rests: [Int], stations: [Station], word: Int) -> Bool {
+spec fn keeps_to_cards(
+  spots: [Spot],
+  rests: [Int],
+  rest_ticks: Int,
+  stations: [Station],
+  word: Int,
+) -> Bool {
   0 <= word < stations.size
     and word + 1 < rests.size
     and 0 <= rests[word] <= rests[word + 1] < spots.size
     and every tick in rests[word]..=rests[word + 1] {
-      stay = least_stay(rests[word + 1] - rests[word])
+      stay = least_stay(rests[word + 1] - rests[word], rest_ticks)
       (tick > rests[word] + stay or identical(spots[tick], stations[word].stand))
         and (tick < rests[word + 1] - stay
           or identical(spots[tick], stations[(word + 1) % stations.size].stand))
     }
 }
 
-// That's half a rest, or two seconds if there's no time between the rests for timber to move.
-spec fn least_stay(ticks: Int) -> Int {
-  if ticks > rest_ticks { rest_ticks / 2 } else { 2 * ticks_per_second }
+// That's half a rest. If there's no time between the rests for timber to move, it's half of what's
+// left after 1.5 seconds, or after half the rest if that leaves more.
+spec fn least_stay(ticks: Int, rest_ticks: Int) -> Int {
+  if ticks > rest_ticks { rest_ticks / 2 } else { max(rest_ticks - 15, (rest_ticks + 1) / 2) / 2 }
 }
 
 // The spots after the middle of one rest, up to the middle of the next.
-fn change(from: Station, to: Station, ticks: Int) -> List<Spot> {
+fn change(from: Station, to: Station, ticks: Int, rest_ticks: RestTicks) -> List<Spot> {
   require ticks >= rest_ticks
   claim result.size == ticks
   claim every index, spot in result {
-    (index >= least_stay(ticks) or identical(spot, from.stand))
-      and (index + 1 < ticks - least_stay(ticks) or identical(spot, to.stand))
+    (index >= least_stay(ticks, rest_ticks) or identical(spot, from.stand))
+      and (index + 1 < ticks - least_stay(ticks, rest_ticks) or identical(spot, to.stand))
   }
 
   timber_ticks = ticks - rest_ticks
-  duration = if timber_ticks > 0 { timber_ticks } else { repeat_ticks }
+  duration = if timber_ticks > 0 { timber_ticks } else { min(max_repeat_ticks, rest_ticks / 2) }
   start = (ticks - duration) / 2
   List.filled_by(ticks, index => {
     elapsed = index + 1 - start

@@ -3,18 +3,25 @@ import vectors
 import ./courtyard
 import ./entries { Entry }
 import ./player { Player, are_apart }
-import ./samples { Spellings, entries_of, with_cards, words_of }
+import ./samples { Spellings, entries_of, usual_rest_ticks, with_cards, words_of }
 
-// The marker stands on each card in turn for four seconds or more, and ends where it began.
+// How long the marker takes to move on where a word repeats.
+fn repeat_slide(rest_ticks: RestTicks) -> Int {
+  if rest_ticks < 30 { rest_ticks / 2 } else { 15 }
+}
+
+// The marker stands on each card in turn for `least` ticks or more, and ends where it began.
 // Returns the card that it's standing on, or has just left, as each tick begins.
-fn check_stands(player: Player, feet: [Spot], count: Int) -> List<Int> {
+fn check_stands(player: Player, feet: [Spot], count: Int, least: Int) -> List<Int> {
   cards = player.cards()
   runs =
     List.filled_by(player.duration, tick => tick).chunks_by(tick => feet[tick] == feet[tick + 1])
   var last_card = List<Int>(), waits = List<Int>()
   for run in runs {
-    // A slide begins and ends too slowly to show in every tick.
-    if feet[run[0]] == feet[run[0] + 1] and run.size > 3 {
+    // A slide begins and ends too slowly to show in every tick. The first card's wait is in two
+    // parts, which may be as short as that.
+    is_at_end = run.has(0) or run.has(player.duration - 1)
+    if feet[run[0]] == feet[run[0] + 1] and (run.size > 3 or is_at_end) {
       expect cards[waits.size % count].has(feet[run[0]])
       waits.push(run.size)
     }
@@ -23,7 +30,7 @@ fn check_stands(player: Player, feet: [Spot], count: Int) -> List<Int> {
   }
 
   expect waits.size == count + 1 and feet[player.duration] == feet[0]
-  expect waits[0] + waits[count] >= 40 and waits[1..count].all(wait => wait >= 40)
+  expect waits[0] + waits[count] >= least and waits[1..count].all(wait => wait >= least)
   last_card
 }
 
@@ -41,20 +48,20 @@ fn check_clear(player: Player) {
   }
 }
 
-fn check(given: [Entry]) {
-  player = Player(with_cards(given))
+fn check(given: [Entry], rest_ticks: RestTicks) {
+  player = Player(with_cards(given, rest_ticks))
   if given.size == 1 {
     expect player.duration == 0 and player.cards()[0].has(player.marker(0).0)
     return
   }
 
   feet = List.filled_by(player.duration + 1, tick => player.marker(tick).0)
-  last_card = check_stands(player, feet, given.size)
+  last_card = check_stands(player, feet, given.size, least: rest_ticks - repeat_slide(rest_ticks))
   check_clear(player)
 
   // The film says when the timber is still, and what it spells then.
   words = samples.built(given.map(entry => entry.word))
-  film.Film { tracks, rests, .. } = samples.filmed(words)
+  film.Film { tracks, rests, .. } = samples.filmed(words, rest_ticks)
   expect player.duration == tracks[0].size - 1
   for tick in 0..player.duration {
     (card, leaving) = (last_card[tick], rests.partition_point(rest => rest <= tick) - 1)
@@ -73,6 +80,7 @@ fn check(given: [Entry]) {
 test "the marker is at the card of the resting word, whichever words repeat" (
   spellings: Spellings,
   repeats: u8,
+  rest_ticks: RestTicks,
 ) {
   set_time_limit(120s)
   words = words_of(spellings)
@@ -85,7 +93,7 @@ test "the marker is at the card of the resting word, whichever words repeat" (
     words + [words[0]]
   }
 
-  check(order.map(word => Entry { word }))
+  for ticks in [usual_rest_ticks, rest_ticks] { check(order.map(word => Entry { word }), ticks) }
 }
 
 test "so it is for one word, nothing but repeats, and several rows" {
@@ -98,7 +106,7 @@ test "so it is for one word, nothing but repeats, and several rows" {
     ["아 아 아 아 아 아 아 우 우 우 우 아"],
     ["곰{wide}", "곰=Z{"\u{301}".repeat(23)}", "문{wide}", "곰"],
   )
-  check(entries_of(arguments.map(argument => argument[..])))
+  check(entries_of(arguments.map(argument => argument[..])), each(10, 29, 56))
 }
 
 test "a slide takes all of its time, and never goes much faster than its average" (
@@ -111,10 +119,27 @@ test "a slide takes all of its time, and never goes much faster than its average
   (moving, length) =
     (if ticks < 10 { 0 } else { Int(ticks) }, if rows == 0 { 750.0 } else { 1050.0 + down })
 
-  spots = [from.stand] + change(from, to, rest_ticks + moving)
+  spots = [from.stand] + change(from, to, usual_rest_ticks + moving, usual_rest_ticks)
   steps = List.filled_by(spots.size - 1, tick => (spots[tick + 1] - spots[tick]).length())
   sliding = steps.filter(step => step > 0.0)
   expect sliding.size == if moving == 0 { 15 } else { moving }
   expect sliding.sum().is_near(length, 0.001)
   expect sliding.all(step => step < 2.0 * length / F64(sliding.size))
+}
+
+test "at every rest, it slides just while the timber moves, or for its set time on a repeat" {
+  (moving, down) = (each(0, 37, 68), each(0.0, 120.0))
+  from = Station { stand: vectors.vec2(900.0, 0.0), row_end: vectors.vec2(0.0, 0.0) }
+  to = Station { stand: vectors.vec2(150.0, down), row_end: vectors.vec2(0.0, down) }
+  for rest_ticks in 10..=600 {
+    spots = [from.stand] + change(from, to, rest_ticks + moving, rest_ticks)
+    runs = List
+      .filled_by(spots.size - 1, tick => spots[tick] == spots[tick + 1])
+      .chunks_by(is_still => is_still)
+      .map(run => run.size)
+
+    sliding = if moving == 0 { repeat_slide(rest_ticks) } else { moving }
+    standing = rest_ticks + moving - sliding
+    expect runs == [standing / 2, sliding, standing.ceil_div(2)]
+  }
 }

@@ -1,14 +1,17 @@
 import ./building { Slot }
 import ./figure { Part }
-import ./samples { Spellings, built, built_from, filmed, is_inside, words_of, yard_for }
+import ./film { RestTicks }
+import ./samples {
+  Spellings, built, built_from, filmed, is_inside, usual_rest_ticks, words_of, yard_for,
+}
 
 fn check_no_jump(now: Stance, next: Stance) {
   expect (next.feet - now.feet).length() < 0.4 and (next.heading - now.heading).abs() < 45.0
   expect (next.sitting - now.sitting).abs() < 0.25 and (next.bow - now.bow).abs() < 0.25
 }
 
-fn check(words: [List<Slot>]) {
-  (yard, loop_film) = (yard_for(words), filmed(words))
+fn check(words: [List<Slot>], rest_ticks: RestTicks) {
+  (yard, loop_film) = (yard_for(words), filmed(words, rest_ticks))
   for person in populate(yard, loop_film) {
     expect person.stances.size == loop_film.duration + 1
     expect person.stances[0] == person.stances[loop_film.duration]
@@ -40,13 +43,21 @@ fn check(words: [List<Slot>]) {
 
 test "people are up before their seat goes, are never struck, and never jump" (
   spellings: Spellings,
+  rest_ticks: RestTicks,
 ) {
   set_time_limit(120s)
-  check(built(words_of(spellings)))
+  for ticks in [usual_rest_ticks, rest_ticks] { check(built(words_of(spellings)), ticks) }
 }
 
-test "that holds with no spares, with one, and with a crowd" {
-  check(built_from(each("곰 문", "나 다", "이 쀍쀍쀍 응응")))
+test "that holds with no spares, with one, and with a crowd, however short the rest" {
+  check(built_from(each("곰 문", "나 다", "이 쀍쀍쀍 응응")), each(10, 27, 45, 46, 56, 600))
+}
+
+test "at a short rest, someone still sits on a seat that's spare for several words" {
+  (text, is_sat_on) = each(("나 다", false), ("나 누 다", true), ("나 나 나 다", true))
+  words = built_from(text)
+  stances = populate(yard_for(words), filmed(words, 20)).flat_map(person => person.stances)
+  expect stances.any(stance => stance.sitting == 1.0) == is_sat_on
 }
 
 test "someone sits on the spare roof of ㄷ, bows as it goes, and comes back" {

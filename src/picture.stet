@@ -52,7 +52,7 @@ pub fn draw(
   var foreground: Html = "", added_height = 0.0
   if not carded.is_empty() {
     spread = cards.lay_out(carded, frame, drafting_table.bare_from(yard))
-    spots = marker.track(film.rests, spread.stations())
+    spots = marker.track(film.rests, film.rest_ticks, spread.stations())
     foreground = "{spread.draw()}{marker.draw(spots, spread.pixel)}"
     added_height = max(spread.bottom() - frame.high.y, 0.0)
   }

@@ -1,5 +1,6 @@
 import ./building { Slot }
 import ./figure { Part }
+import ./film { RestTicks }
 import ./people { Stance }
 import ./player { Mark, Player }
 import ./samples { Spellings, built, built_from, filmed, plot_count_of, words_of, yard_for }
@@ -94,8 +95,8 @@ fn check_painting_order(order: [Int], solids_at: fn(Int) -> List<Solid>, tick: I
   expect order == List.filled_by(from.size, index => index).sorted_by(index => found[index])
 }
 
-fn check(words: [List<Slot>]) {
-  (yard, loop_film) = (yard_for(words), filmed(words))
+fn check(words: [List<Slot>], rest_ticks: RestTicks = samples.usual_rest_ticks) {
+  (yard, loop_film) = (yard_for(words), filmed(words, rest_ticks))
   (tracks, crowd) = (loop_film.tracks, people.populate(yard, loop_film))
   player = Player(draw("", loop_film, crowd, yard, plot_count_of(words)))
   is_still = words.all(word => word == words[0])
@@ -131,4 +132,8 @@ test "at every tick, the SVG shows each piece, person and shadow where the film 
 
 test "so it does for a still model, a turn, a bench, and slanting legs with ponds" {
   check(built_from(each("곰", "가 가", "곰 문", "나 다", "산 형 차")))
+}
+
+test "so it does at the shortest rest, an odd one and the longest" {
+  check(built_from(each("곰", "나 다 아")), each(10, 125, 600))
 }

@@ -2,7 +2,7 @@
 import ./building { Slot }
 import ./courtyard { Courtyard }
 import ./entries { Entry }
-import ./film { Film }
+import ./film { Film, RestTicks }
 import ./hangul { Syllable, Word }
 import ./people
 import ./picture
@@ -12,6 +12,8 @@ import ./timber { Piece, Point, depth }
 // Test inputs are kept to the size of real use: a few words of a few syllables.
 pub type Spelling = List<Syllable> where 1 <= it.size <= 3
 pub type Spellings = List<Spelling> where 1 <= it.size <= 4
+
+pub const usual_rest_ticks = 56
 
 pub fn words_of(spellings: Spellings) -> List<Word> {
   spellings.map(syllables => Word { text: syllables.map(text_of).join(""), syllables })
@@ -37,17 +39,17 @@ pub fn yard_for(words: [List<Slot>]) -> Courtyard {
   courtyard.lay_out(plan.for_words(words), plot_count_of(words))
 }
 
-pub fn filmed(words: [List<Slot>]) -> Film {
-  film.choreograph(plan.for_words(words), yard_for(words).seats)
+pub fn filmed(words: [List<Slot>], rest_ticks: RestTicks = usual_rest_ticks) -> Film {
+  film.choreograph(plan.for_words(words), yard_for(words).seats, rest_ticks)
 }
 
 pub fn entries_of(arguments: [Str]) -> List<Entry> {
   arguments.flat_map(argument => entries.read_argument(argument))
 }
 
-pub fn with_cards(given: [Entry]) -> Text {
+pub fn with_cards(given: [Entry], rest_ticks: RestTicks = usual_rest_ticks) -> Text {
   words = built(given.map(entry => entry.word))
-  (yard, loop_film) = (yard_for(words), filmed(words))
+  (yard, loop_film) = (yard_for(words), filmed(words, rest_ticks))
   picture.draw("", loop_film, people.populate(yard, loop_film), yard, plot_count_of(words), given)
 }
 

@@ -54,6 +54,7 @@ None.
 - `--rest` takes 1 to 60 seconds, as ASCII digits with at most one decimal place, and is 5.6 if it's
   left out. A point needs a digit on each side, so `3.` is refused. Leading zeros are allowed.
 - Any other value exits 2 with a message that says "rest", and writes nothing, even with `--list`.
+- If `--rest` is given more than once, each value has to be good, and the last one counts.
 - The loop starts in the middle of the first word's rest. An odd tenth goes at the end of the loop.
 - A repeated word rests once for each time that it's given.
 - People keep their own pace, whatever the rest. If a seat is back for less than 4.6 seconds, which is

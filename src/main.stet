@@ -1,38 +1,51 @@
-// remodel [WORD[/READING][=MEANING]...] [--cards] [--list] [-o FILE]
+// remodel [WORD[/READING][=MEANING]...] [--cards] [--list] [--rest SECONDS] [-o FILE]
 import cli
 import io
 import system
 import ./building
 import ./courtyard
 import ./entries { Entry }
-import ./film
+import ./film { RestTicks }
 import ./hangul
 import ./people
 import ./picture
 import ./plan
+import ./routes { ticks_per_second }
 
 // Writes a looping SVG in which a wooden model of each Korean word is rebuilt as the next.
 data Options {
   words: List<Text>,  // words in Hangul, such as 곰 문, 곰=bear or 꽃잎/kkonnip=petal
-  cards: Bool,        // lay out a card for each word, as any meaning or reading does
-  list: Bool,         // write each word, its reading and its meaning instead of the picture
-  out: cli.File?,     // save the picture here instead of printing it
+  cards: Bool,  // lay out a card for each word, as any meaning or reading does
+  list: Bool,  // write each word, its reading and its meaning instead of the picture
+  rest: List<Text>,  // how long each word stands still: 1 to 60, such as 3 or 12.5 (5.6 by default)
+  out: cli.File?,  // save the picture here instead of printing it
 }
 
-Options is cli.Cli { words as "WORD", out as "-o --out" }
+Options is cli.Cli { words as "WORD", rest as "--rest SECONDS", out as "-o --out" }
 
 const default_words: List<Text> = [
   "곰=bear", "문=door", "날=day", "달=moon", "바다=sea", "부두=wharf", "마당=courtyard",
   "공원=park",
 ]
 
-fn draw(given: [Entry], has_cards: Bool) -> Text {
+const default_rest_ticks = 56
+
+// Reads seconds with at most one decimal place. A tenth of a second is one tick.
+fn read_rest(text: Str) -> RestTicks? {
+  (whole, after) = text.cut('.')
+  tenths = after else "0"
+  if tenths.size != 1 { return none }
+  seconds = try whole.parse_digits(10)
+  RestTicks.of(i128(seconds) * ticks_per_second + try tenths.parse_digits(10))
+}
+
+fn draw(given: [Entry], has_cards: Bool, rest_ticks: RestTicks) -> Text {
   words = given.map(entry => entry.word)
   plot_count = words.map(word => word.syllables.size).max() else panic("there are no words")
   planned = plan.for_words(words.map(word => building.slots_of(word, plot_count)))
   yard = courtyard.lay_out(planned, plot_count)
   title = words.map(word => word.text).join(" → ")
-  filmed = film.choreograph(planned, yard.seats, rest_ticks: 56)
+  filmed = film.choreograph(planned, yard.seats, rest_ticks)
   carded = if has_cards { given } else { given[..0] }
   picture.draw(title, filmed, people.populate(yard, filmed), yard, plot_count, carded)
 }
@@ -43,6 +56,14 @@ fn report(exit_code: u8, message: Str) -> u8 {
 
 fn main() -> u8 {
   options = cli.read<Options>("remodel") catch e { return cli.report(e) }
+  var rest_ticks: RestTicks = default_rest_ticks
+  for typed in options.rest {
+    rest_ticks = read_rest(typed) else return report(
+      2,
+      "the rest \"{typed}\" needs to be 1 to 60 seconds, in digits with at most one decimal place",
+    )
+  }
+
   arguments = if options.words.is_empty() { default_words } else { options.words }
   given = arguments.flat_map(argument => entries.read_argument(argument)) catch e {
     return report(2, match e {
@@ -57,7 +78,7 @@ fn main() -> u8 {
   // The default words' own meanings don't ask for cards.
   has_cards =
     options.cards or (not options.words.is_empty() and given.any(entry => entry.is_annotated()))
-  output = if options.list { entries.list(given) } else { draw(given, has_cards) }
+  output = if options.list { entries.list(given) } else { draw(given, has_cards, rest_ticks) }
   io.save_or_print(options.out?.path(), add => add(output)) catch e { return report(1, "{e}") }
   0
 }

@@ -114,6 +114,89 @@ test "there are cards with --cards, a meaning or a reading, and not otherwise" w
   })
 }
 
+test "every rest from 1 to 60 seconds is read exactly, and none outside that" {
+  for tenths in 0..=1000 {
+    expected: Int? = if 10 <= tenths <= 600 { tenths } else { none }
+    expect read_rest("{tenths / 10}.{tenths % 10}") == expected
+    expect read_rest("{"0".repeat(30)}{tenths / 10}.{tenths % 10}") == expected
+    if tenths % 10 == 0 { expect read_rest("{tenths / 10}") == expected }
+  }
+}
+
+test "a bad rest is refused by name, even for a list, and nothing is written" with scenarios {
+  rest = each(
+    "0.9",
+    "60.1",
+    "7.25",
+    "3.00",
+    "1.05",
+    "3.",
+    ".5",
+    "3..",
+    "3.5.",
+    "3,5",
+    "3.x",
+    "",
+    " 3",
+    "3 ",
+    "+3",
+    "-3",
+    "3s",
+    "1e1",
+    "1_0",
+    "0x10",
+    "nan",
+    "inf",
+    "３",
+    "3.٥",
+    "곰",
+    "922337203685477580.9",
+    "1844674407370955165",
+    "99999999999999999999",
+  )
+
+  with_tool(() => {
+    result = run_command("{each("", "--list")} --rest '{rest}' 곰 문 {each("", "-o bear.svg")}")
+    expect result.exit_code == 2 and result.stdout == "" and read_file("bear.svg") is none
+    expect result.stderr.starts_with("remodel: the rest \"{rest}\" needs to be 1 to 60 seconds")
+  })
+}
+
+test "the rest sets how long the loop is, and one word is still a still" with scenarios {
+  (arguments, tenths) = each(
+    ("--rest 2 곰 문", 176),
+    ("날 달 --rest 12.5", 338),
+    ("--cards --rest 10", 1484),
+    ("--rest 60 눈=eye 눈=snow", 1200),
+    ("--rest 1 곰=bear", 0),
+    ("--rest 60 곰", 0),
+  )
+
+  with_tool(() => {
+    expect run_command("{arguments} -o loop.svg") == CommandResult {}
+    expect Player(read_file("loop.svg") else panic("nothing was saved")).duration == tenths
+  })
+}
+
+test "of several rests the last counts, but each has to be good" with scenarios {
+  with_tool(() => {
+    expect run_command("--rest 3 --rest 2 곰 문") == run_command("--rest 2 곰 문")
+    expect run_command("--rest 0 --rest 2 곰 문") == run_command("--rest 0 곰 문")
+  })
+}
+
+test "a good rest doesn't change a list" with scenarios {
+  check_list("--rest 1 곰=bear 문", ["곰\tgom\tbear", "문\tmun"])
+}
+
+test "the help shows --rest, which needs a value" with scenarios {
+  with_tool(() => {
+    expect run_command("--help").stdout.contains("--rest SECONDS")
+    result = run_command("곰 문 --rest")
+    expect result.exit_code == 2 and result.stdout == "" and result.stderr.contains("rest")
+  })
+}
+
 // All that's in the file after the title, apart from the cards and the size of the table.
 fn model_in(svg: Str) -> List<Str> {
   model = svg.cut_text("<g id=\"cards\"").0.trim_suffix("</svg>\n")

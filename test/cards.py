@@ -1,5 +1,5 @@
 #!/usr/bin/env python3
-"""Gives the built program's cards to a real XML parser, and checks that a picture without them is as it was."""
+"""Gives the built program's cards to a real XML parser, and checks that older pictures are as they were."""
 import hashlib
 import os
 import re
@@ -14,6 +14,13 @@ BEFORE_CARDS = {
     "곰": "82928658692307aae8b0a337729ba02f",
     "눈 눈": "d16f3036e02426371084ad3c4abccf1f",
     "쀍 이 안녕하세요": "50bbdabd01b81ebd92a5f0cd416a129a",
+}
+
+# The same for pictures with cards, from before it had --rest.
+BEFORE_REST = {
+    "--cards": "e558acc4ef18443abc8f7b270b21f16a",
+    "곰=bear": "2800949aee670bbe37753548c3a916cd",
+    "눈=eye 눈=snow 비=rain 눈=bud": "d3796041ea3944bef7d81f2e8f15285d",
 }
 
 
@@ -42,8 +49,9 @@ def check_shown_as_typed(meanings):
     check_table_fills_picture(root)
 
 
-for words, digest in BEFORE_CARDS.items():
-    assert hashlib.sha256(run(words.split()).stdout).hexdigest().startswith(digest), words
+for words, digest in (BEFORE_CARDS | BEFORE_REST).items():
+    for rest in ([], ["--rest", "5.6"]):
+        assert hashlib.sha256(run(rest + words.split()).stdout).hexdigest().startswith(digest), (rest, words)
 
 check_shown_as_typed(["</text></svg>", "&amp; &#0; ]]> <!--", "'a'  \"b\" \\ {c};", "a\u00a0\u2028b", "Ba\u0308r", "\u202eדוב"])
 

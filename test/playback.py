@@ -5,6 +5,7 @@ import re
 import subprocess
 import xml.etree.ElementTree as ET
 from collections import defaultdict
+from itertools import product
 
 SVG = "{http://www.w3.org/2000/svg}"
 
@@ -69,8 +70,9 @@ def check_each_thing_is_shown_once(root):
 
 
 LONG = "동해물과 백두산이 마르고 닳도록 하느님이 보우하사 우리나라 만세 무궁화 삼천리 화려강산 대한사람 대한으로 길이 보전하세"
-for words in ["", "곰", "곰 문", "아 우 어 오", "쀍 이 안녕하세요", LONG]:
-    svg = subprocess.run([os.environ["PROGRAM"], *words.split()], check=True, capture_output=True).stdout
+RESTS = [[], ["--rest", "1"], ["--rest", "4.5"], ["--rest", "60"]]
+for words, rest in product(["", "곰", "곰 문", "아 우 어 오", "쀍 이 안녕하세요", LONG], RESTS):
+    svg = subprocess.run([os.environ["PROGRAM"], *rest, *words.split()], check=True, capture_output=True).stdout
     root = ET.fromstring(svg)
     assert not list(root.iter(SVG + "text")) and not list(root.iter(SVG + "script"))
     check_loop_closes(root)

@@ -34,6 +34,11 @@ pub fn choreograph(plan: Plan, seats: [Piece?], rest_ticks: RestTicks) -> Film {
   claim are_rests(result.rests, result.duration, rest_ticks)
   claim every word, stage in plan.stages { shows(result.tracks, result.rests[word], stage, seats) }
 
+  // Nothing moves for the whole of each rest.
+  claim every word in 0..plan.stages.size {
+    rests_at_ends(result.tracks, result.rests[word], result.rests[word + 1], rest_ticks)
+  }
+
   homes = places_in(plan.stages[0], seats, plan.kinds.size)
   var tracks = homes.map(home => List.filled(1, home))
   var duration = 0, rests: List<Int> = [0]
@@ -46,6 +51,9 @@ pub fn choreograph(plan: Plan, seats: [Piece?], rest_ticks: RestTicks) -> Film {
 
     invariant shows(tracks, duration, plan.stages[word % plan.stages.size], seats)
     invariant every done in 0..word { shows(tracks, rests[done], plan.stages[done], seats) }
+    invariant every done in 0..word {
+      rests_at_ends(tracks, rests[done], rests[done + 1], rest_ticks)
+    }
 
     goals = places_in(plan.after(word), seats, plan.kinds.size)
     traffic = remodel(plan, word, goals, tracks.map(track => track[duration]))
@@ -63,6 +71,16 @@ pub spec fn are_rests(rests: [Int], duration: Int, rest_ticks: Int) -> Bool {
     and rests[rests.size - 1] == duration
     and every tick in rests { 0 <= tick <= duration }
     and every at in 1..rests.size { rests[at - 1] + rest_ticks <= rests[at] }
+}
+
+// Whether nothing moves for half a rest after `start`, or for the other half before `end`.
+spec fn rests_at_ends(tracks: [List<Piece>], start: Int, end: Int, rest_ticks: Int) -> Bool {
+  every track in tracks {
+    0 <= start <= end < track.size and every tick in start..=end {
+      (tick > start + rest_ticks / 2 or identical(track[tick], track[start]))
+        and (tick < end - (rest_ticks + 1) / 2 or identical(track[tick], track[end]))
+    }
+  }
 }
 
 // Whether each piece is in its place in the word at this tick, or else on its seat.
@@ -104,6 +122,15 @@ fn record(edit tracks: List<List<Piece>>, traffic: Traffic, rest_ticks: RestTick
       and identical(track[track.size - 1], traffic.ends()[piece])
   }
 
+  claim every piece, track in tracks {
+    every tick in track.size - result..track.size {
+      (tick >= track.size - result + rest_ticks / 2
+          or identical(track[tick], traffic.starts()[piece]))
+        and (tick < track.size - 1 - (rest_ticks + 1) / 2
+          or identical(track[tick], traffic.ends()[piece]))
+    }
+  }
+
   ticks = traffic.duration() + rest_ticks
   for piece in 0..tracks.size {
     tracks[piece].append(
@@ -138,7 +165,7 @@ fn remodel(plan: Plan, word: Int, goals: [Piece], pieces: [Piece]) -> Traffic {
       or pieces[piece].is_at(goal)
   }
 
-  claim result.ends().size == goals.size
+  claim identical(result.starts(), pieces) and result.ends().size == goals.size
   claim every piece in 0..goals.size { has_arrived(result, piece, goals) }
 
   (from, to) = (plan.stages[word], plan.after(word))
@@ -186,6 +213,7 @@ fn deliver(edit traffic: Traffic, pieces: [Int], goals: ProofOnly<List<Piece>>, 
   proved require traffic.ends().size == goals.size
   proved require every piece in pieces { 0 <= piece < goals.size }
   proved require every route in choices { ends_at(route, pieces.map(piece => goals[piece])) }
+  claim identical(traffic.starts(), (old traffic).starts())
   claim traffic.ends().size == goals.size
   claim every piece in 0..goals.size {
     if pieces.has(piece) or has_arrived(old traffic, piece, goals) {
@@ -198,6 +226,7 @@ fn deliver(edit traffic: Traffic, pieces: [Int], goals: ProofOnly<List<Piece>>, 
 
 fn shift_all(edit traffic: Traffic, shifts: [Shift], goals: [Piece]) {
   proved require traffic.ends().size == goals.size
+  claim identical(traffic.starts(), (old traffic).starts())
   claim traffic.ends().size == goals.size
   claim every piece in 0..goals.size {
     if is_shifted(piece, shifts) or has_arrived(old traffic, piece, goals) {

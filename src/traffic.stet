@@ -50,6 +50,7 @@ spec fn Track.end(self) -> Piece { @poses[@poses.size - 1].piece }
 // Waits until `start`, and then goes on along the other track.
 fn Track.continue_with(edit self, other: Track, start: Int) {
   claim if other.poses.size >= 2 { identical(@end(), other.end()) }
+  claim identical(@poses[0], (old self).poses[0])
 
   waiting = @poses[@last_tick()]
   @poses.grow_to(start + 1, waiting)
@@ -79,8 +80,11 @@ pub type Traffic { tracks: List<Track>, move_count: Int = 0 }
 // Where each piece is once its moves so far are done.
 pub spec fn Traffic.ends(self) -> List<Piece> { @tracks.map(track => track.end()) }
 
+// Where each piece is before any of its moves.
+pub spec fn Traffic.starts(self) -> List<Piece> { @tracks.map(track => track.poses[0].piece) }
+
 pub fn Traffic.new(pieces: [Piece]) -> Traffic {
-  claim identical(result.ends(), pieces)
+  claim identical(result.starts(), pieces) and identical(result.ends(), pieces)
 
   Traffic { tracks: pieces.map(piece => Track.of([piece])) }
 }
@@ -89,6 +93,7 @@ pub fn Traffic.new(pieces: [Piece]) -> Traffic {
 pub fn Traffic.duration(self) -> Int { @tracks.map(track => track.last_tick()).max() else 0 }
 
 pub fn Traffic.piece_at(self, piece: Int, tick: Int) -> Piece {
+  claim if tick == 0 { identical(result, @starts()[piece]) }
   claim if tick >= @duration() { identical(result, @ends()[piece]) }
 
   @tracks[piece].at(tick).piece
@@ -108,6 +113,8 @@ pub fn Traffic.send(edit self, pieces: [Int], choices: [Route]) {
   require every a, piece in pieces {
     every b in 0..a { pieces[b] != piece }
   }
+
+  claim identical(@starts(), (old self).starts())
 
   // They end up where one of the routes does, and no other piece moves.
   claim @ends().size == (old self).ends().size

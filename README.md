@@ -16,6 +16,18 @@ Any of the 11,172 modern syllables will do. The exit code is 2 for anything else
 picture can't be saved. The default loop lasts about two minutes and takes 1.3 MB. It's meant for a
 few words: 100 words of three syllables need about 850 MB of memory, and make a 45 MB file.
 
+## How long each word rests
+
+Each word stands still for 5.6 seconds, unless `--rest SECONDS` says otherwise. That takes 1 to 60, in
+digits with at most one decimal place, and anything else exits 2.
+
+    tmp/main --rest 2 곰 문 -o tmp/banner.svg         # a quick loop for a web page
+    tmp/main --rest 12.5 --cards -o tmp/class.svg     # time to copy each word down
+
+The timber and the people move at the same speed whatever the rest. So if a seat is back for less than
+4.6 seconds, nobody sits down on it. A long rest hardly changes the file's size, but takes more memory
+to make: those 100 words need about 2.3 GB at 60 seconds.
+
 ## Cards
 
 Paper cards in front of the model can tell a viewer how each word is said and what it means. A brass
@@ -46,19 +58,22 @@ to a typewriter's width to keep it on its card, which squeezes very wide charact
 - In the film, which is every piece's pose at each tenth of a second, the words come in turn, each
   with every piece where the plan has it. Every piece ends the loop where it began, to within
   rounding, though a beam may be end for end.
-- The marker is at a word's card for at least two seconds on each side of the middle of that word's
-  rest, and for 2.8 on a side where the film takes time to change the timber. It ends the loop where
-  it began.
+- Each word stands still in the film for at least the rest that was asked, once for each time that
+  it's given. Half of the first word's rest, to within a tenth of a second, is at each end of the loop.
+- The marker is at a word's card on each side of the middle of that word's rest. That's for at least
+  half the rest on a side where the film takes time to change the timber, and otherwise for half of
+  what a repeat's slide leaves, both rounded down to a tenth. It ends the loop where it began.
 
 **Where the proofs stop**
 - They start from single characters, and from the pieces that a word is built of. Splitting the text
-  into words is only tested, and so is that the pieces spell them.
+  into words and reading `--rest` are only tested, and so is that the pieces spell the words.
 - They take the spare pieces' seats as given. That those are in the courtyard, clear of the letters
   and of each other, is only tested.
 - They end at the film and the marker's track. That the SVG shows those is only tested.
 - They take the marker's place for each card as given. That it's on that card, how the marker slides,
   and that the timber rests only at those times are only tested.
-- They cover one moment of each word's rest, and not the movement between.
+- They cover each word's rest, and not the movement between. That a rest lasts no longer than was
+  asked is only tested.
 - They rely on the test for "the same place, to within rounding" (`Piece.coincides` and
   `end_for_end`), which is itself only tested.
 - They don't say that the command finishes. Making the plan from a proposal of which pieces to reuse
@@ -82,6 +97,7 @@ to a typewriter's width to keep it on its card, which squeezes very wide charact
   against people.
 - Where it's the only difference between two words, 곰 turns over whole, ㅏ swings to ㅜ, and ㄴ only
   gains a roof. Rule 5 in NOTES.md has the one exception. Other changes have no such guarantee.
+- Each word rests for exactly the time asked, and the timber's poses between rests don't depend on it.
 - No piece makes a needless trip from the courtyard between rests, or changes size on the way.
 - Nothing jumps, and wood doesn't pass through wood, the table or a person.
 - People are up a second or more before their seat moves.
@@ -89,16 +105,18 @@ to a typewriter's width to keep it on its card, which squeezes very wide charact
 - Cards lie in order, apart, and in front of all that moves. Their lettering is inside them, and 14
   pixels or more, going by its set width and a font of ordinary height.
 - Whenever the timber rests, the marker is at a card of its word or between two such. It keeps clear
-  of the lettering, and never jumps.
+  of the lettering, and never jumps. A slide takes as long as the timber does, or on a repeat 1.5
+  seconds or half the rest, whichever is less.
 - Cards change nothing in the SVG of the timber and the people.
 
-**Only tested,** on six lists, the longest of 15 words (test/playback.py)
+**Only tested,** on six lists, the longest of 15 words, each at four rests (test/playback.py)
 - The SVG is well-formed XML, each piece is shown exactly once at all times, and every animation ends
   as it began.
 
 **Only tested,** on the built program (test/cards.py)
 - Every character up to U+FFFD that a meaning may have comes back from an XML parser as typed.
-- Without cards, four lists make the same bytes as they did before there were cards.
+- Without cards, four lists make the same bytes as they did before there were cards. With cards, three
+  make the same as before there was `--rest`. All seven do with `--rest 5.6` too.
 
 No test opens a browser, or checks the colors, the trees or how the table looks.
 

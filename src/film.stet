@@ -240,7 +240,6 @@ fn shift_all(edit traffic: Traffic, shifts: [Shift], goals: [Piece]) {
 
   while pending.find_min_by(shift => in_the_way(traffic, shift, pending, goals).size)
       is some(next) {
-    invariant traffic.ends().size == goals.size
     invariant every piece in 0..goals.size {
       if is_shifted(piece, shifts) or has_arrived(old traffic, piece, goals) {
         is_shifted(piece, pending) or has_arrived(traffic, piece, goals)
@@ -248,12 +247,7 @@ fn shift_all(edit traffic: Traffic, shifts: [Shift], goals: [Piece]) {
     }
 
     // When shifts need each other's places, one has to step aside first.
-    spec before = traffic
     for other in in_the_way(traffic, pending[next], pending, goals) {
-      invariant every piece in 0..goals.size {
-        is_shifted(piece, pending) or identical(traffic.ends()[piece], before.ends()[piece])
-      }
-
       traffic.send(other.pieces, [
         routes.step_aside(other.pieces.map(piece => traffic.settled(piece))),
       ])

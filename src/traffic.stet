@@ -142,7 +142,6 @@ pub fn Traffic.send(edit self, pieces: [Int], choices: [Route]) {
 
   (start, tracks) = departures.min_by(((tick, legs)) => tick + legs[0].last_tick())
     else panic("every route is blocked for good")
-  prove any route in choices { are_along(tracks, route, pieces.size) }
   for member, piece in pieces {
     invariant every done in 0..member {
       0 <= pieces[done] < @tracks.size

@@ -31,7 +31,8 @@ to make: those 100 words need about 2.3 GB at 60 seconds.
 ## Cards
 
 Paper cards in front of the model can tell a viewer how each word is said and what it means. A brass
-marker stands on the card of the word that the timber spells.
+marker stands on the card of the word that the timber spells. Where a word repeats, it slides on in 1.5
+seconds, or in half the rest if that's less.
 
     tmp/main --cards -o tmp/cards.svg                     # the default words, with their meanings
     tmp/main 곰=bear "문=front door" -o tmp/bear.svg      # a meaning or a reading brings out cards

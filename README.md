@@ -49,36 +49,37 @@ to a typewriter's width to keep it on its card, which squeezes very wide charact
 
 ## How sure it is
 
-**Proved,** for any words
-- Every syllable from 가 to 힣 is accepted, no other character is taken for one, and its three
-  letter numbers compose the same syllable again.
-- The plan stands exactly the pieces that each word's letters are built of, and the model has no more
-  pieces of a kind than some word uses at once.
-- No change of word retires one piece and fetches another like it, even from the last word back to
-  the first. Such a plan always exists.
-- In the film, which is every piece's pose at each tenth of a second, the words come in turn, each
-  with every piece where the plan has it. Every piece ends the loop where it began, to within
-  rounding, though a beam may be end for end.
-- Each word stands still in the film for at least the rest that was asked, once for each time that
-  it's given. Half of the first word's rest, to within a tenth of a second, is at each end of the loop.
-- The marker is at a word's card on each side of the middle of that word's rest. That's for at least
-  half the rest on a side where the film takes time to change the timber, and otherwise for half of
-  what a repeat's slide leaves, both rounded down to a tenth. It ends the loop where it began.
+The program first makes a *plan* of which piece stands where in each word. From that it makes a *film*
+of every piece's position at each tenth of a second, and from the film it writes the SVG.
 
-**Where the proofs stop**
-- They start from single characters, and from the pieces that a word is built of. Splitting the text
-  into words and reading `--rest` are only tested, and so is that the pieces spell the words.
-- They take the spare pieces' seats as given. That those are in the courtyard, clear of the letters
-  and of each other, is only tested.
-- They end at the film and the marker's track. That the SVG shows those is only tested.
-- They take the marker's place for each card as given. That it's on that card, how the marker slides,
-  and that the timber rests only at those times are only tested.
-- They cover each word's rest, and not the movement between. That a rest lasts no longer than was
-  asked is only tested.
-- They rely on the test for "the same place, to within rounding" (`Piece.coincides` and
-  `end_for_end`), which is itself only tested.
-- They don't say that the command finishes. Making the plan from a proposal of which pieces to reuse
-  can't panic or go on for ever, but finding that proposal (src/links.stet) is only tested.
+**Proved,** for any words
+- Every syllable from 가 to 힣 is accepted, and no other character is taken for one. It's split into
+  initial, vowel and final by Unicode's rule.
+- In the plan, each word has exactly the pieces that its letters are built of. The model has no more
+  pieces of a kind than some word uses at once.
+- The plan never sends a piece to the courtyard and fetches another like it in the same change of
+  word, even from the last word back to the first. Such a plan always exists.
+- In the film, the words come in turn, each with every piece where the plan has it. Every piece ends
+  the loop where it began, though a beam may be end for end.
+- In the film, each word stands still for at least the rest that was asked, once for each time that
+  it's given. The loop begins and ends with at least half a rest of the first word, rounded down to a
+  tenth of a second.
+- The marker stays at a word's card through that word's rest, apart from the time that it's allowed
+  for sliding on at a repeat. It may be a tenth of a second out at each end. It ends the loop where it
+  began.
+
+**Where the proofs stop.** All of these are only tested.
+- Reading the command: splitting the text into words, reading `--rest`, and passing both on.
+- That the pieces a word is built of look like that word.
+- That the spare pieces' seats are in the courtyard, clear of the letters and of each other.
+- That a rest lasts no longer than was asked, and that the timber doesn't stop at any other time.
+- How the timber and the marker move between rests.
+- That the marker is given the film's times, and the right spot on each card.
+- That the SVG shows the film and the marker as they were worked out.
+- The comparison for "in the same place", which allows for rounding, and which the proofs about the
+  film rely on (`Piece.coincides` and `end_for_end`).
+- That the command always finishes with a picture. Only one step is proved never to crash or go on for
+  ever: making the plan, once src/links.stet has suggested which pieces to reuse.
 
 **Checked on every run,** which stops rather than write a wrong picture
 - Each move finds a route that's clear of the other timber.

@@ -80,6 +80,14 @@ test "a list has what each word was given, and works out the other readings" wit
   )
 }
 
+test "a reading that's given wins over the rules" with scenarios {
+  check_list("'닫히다=be closed' '서울역/seoullyeok=Seoul Station' 잡혀/japhyeo", [
+    "닫히다\tdachida\tbe closed",
+    "서울역\tseoullyeok\tSeoul Station",
+    "잡혀\tjaphyeo",
+  ])
+}
+
 test "a bad meaning or reading is refused by name, and nothing is written" with scenarios {
   (arguments, message) = each(
     ("'정=a bond that grows, slowly'", `the meaning "a bond that grows, slowly" needs 1 to 24`),

@@ -4,6 +4,29 @@ fn said(text: Str) -> Text {
   hangul.read_words(text).map(word => reading_of(word.syllables)).join(" ")
 }
 
+test "some finals merge with the ㅎ of 혀, 혔 or 히" {
+  expect said("닫히다 갇혔다 잡혀 막히다 막힌 특히 밝히다 넓히다 맞히다 앉혀 입힙니다")
+    == "dachida gachyeotda japyeo makida makin teuki balkida neolpida machida anchyeo ipimnida"
+}
+
+test "no other final does, and none merges with any other ㅎ" {
+  expect said("축하 입학 집현전 맏형 천천히 열심히 생각하다")
+    == "chukha iphak jiphyeonjeon mathyeong cheoncheonhi yeolsimhi saenggakhada"
+}
+
+test "before ㄱ, a final ㄺ is l, except in five nouns" {
+  expect said("읽고 읽기 맑게 읽다 읽어") == "ilgo ilgi malge ikda ilgeo"
+  expect said("닭고기 흙과 칡과 삵과 산기슭과") == "dakgogi heukgwa chikgwa sakgwa sangiseukgwa"
+}
+
+test "a ㄷ or ㅌ that moves into 여 or 였 is j or ch, as it is before ㅣ" {
+  expect said("붙여 붙였다 붙이다 먹여") == "buchyeo buchyeotda buchida meogyeo"
+}
+
+test "compounds are read by their spelling, so they need their own readings" {
+  expect said("맛없다 서울역 십육") == "maseopda seouryeok sibyuk"
+}
+
 test "before ㅇ, a final moves on" {
   expect said("한국어 고양이 좋아요 많이 싫어 없어 닭이 있어요")
     == "hangugeo goyangi joayo mani sireo eopseo dalgi isseoyo"

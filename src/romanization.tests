@@ -1,4 +1,4 @@
-import ./samples { Spelling }
+import ./samples { Spelling, text_of }
 
 fn said(text: Str) -> Text {
   hangul.read_words(text).map(word => reading_of(word.syllables)).join(" ")
@@ -52,7 +52,7 @@ test "nothing else changes" {
     == "hakgyo mukho beotkkot dak yeodeol radio huimang nara"
 }
 
-// The model follows the ticket's words. It works on written letters, and not on hangul's tables.
+// The model follows the tickets' words. It works on written letters, and not on hangul's tables.
 const model_initials =
   "ㄱg ㄲkk ㄴn ㄷd ㄸtt ㄹr ㅁm ㅂb ㅃpp ㅅs ㅆss ㅇ ㅈj ㅉjj ㅊch ㅋk ㅌt ㅍp ㅎh"
 
@@ -69,7 +69,14 @@ fn spelled(pairs: Str, key: Str) -> Text { look_up(pairs, key) else panic("{key}
 
 fn letter_at(pairs: Str, index: Int) -> Text { pairs.words().list()[index][..3] }
 
-fn model_between(final: Str, initial: Str, vowel: Str) -> Text {
+// `previous` and `next` are the two whole syllables.
+fn model_between(previous: Str, final: Str, initial: Str, vowel: Str, next: Str) -> Text {
+  if next is "혀" | "혔" or (initial == "ㅎ" and vowel == "ㅣ") {
+    if look_up("ㄱk ㄺlk ㅂp ㄼlp ㄷch ㅈch ㄵnch", final) is some(sound) { return sound }
+  }
+
+  if final == "ㄺ" and initial == "ㄱ" and not "닭흙칡삵슭".contains(previous) { return "lg" }
+
   without_hieut = look_up("ㅎ- ㄶㄴ ㅀㄹ", final)
   if initial == "ㅇ" {
     left: Text = without_hieut else final
@@ -80,7 +87,7 @@ fn model_between(final: Str, initial: Str, vowel: Str) -> Text {
       ("-", left)
     }
 
-    softened = if vowel == "ㅣ" { look_up("ㄷj ㅌch", moves) } else { none }
+    softened = if vowel == "ㅣ" or next is "여" | "였" { look_up("ㄷj ㅌch", moves) } else { none }
     return spelled(model_stays, stays) + (softened else spelled(model_initials, moves))
   }
 
@@ -99,11 +106,13 @@ fn model_between(final: Str, initial: Str, vowel: Str) -> Text {
 }
 
 fn model(syllables: [Syllable]) -> Text {
-  var reading = "", final = "-"
+  var reading = "", previous = "", final = "-"
   for syllable in syllables {
     vowel = letter_at(model_vowels, syllable.vowel_index)
-    reading.add(model_between(final, letter_at(model_initials, syllable.initial_index), vowel))
+    initial = letter_at(model_initials, syllable.initial_index)
+    reading.add(model_between(previous, final, initial, vowel, text_of(syllable)))
     reading.add(spelled(model_vowels, vowel))
+    previous = text_of(syllable)
     final = "{model_finals.char_list()[syllable.final_index]}"
   }
 
@@ -117,6 +126,32 @@ test "every final meets every initial and vowel as the ticket says" {
         syllable = Syllable { initial_index, vowel_index, final_index }
         expect reading_of([syllable, syllable]) == model([syllable, syllable])
       }
+    }
+  }
+}
+
+fn syllables_from(first: Char, last: Char) -> List<Syllable> {
+  List.filled_by(Int(last) - Int(first) + 1, at => {
+    Syllable.of(Char.of(u32(Int(first) + at)) else panic("not a character"))
+      else panic("not a syllable")
+  })
+}
+
+// These rules go by whole syllables, so 혀 isn't like 현, and 닭 isn't like 맑.
+test "so does every final before every syllable that begins with ㅇ or ㅎ" {
+  set_time_limit(120s)
+  for next in syllables_from('아', '잏') + syllables_from('하', '힣') {
+    for previous in syllables_from('가', '갛') {
+      expect reading_of([previous, next]) == model([previous, next])
+    }
+  }
+}
+
+test "so does every syllable before ㄱ, ㄲ and 히" {
+  set_time_limit(120s)
+  for next in hangul.read_words("고꼬히")[0].syllables {
+    for previous in syllables_from('가', '힣') {
+      expect reading_of([previous, next]) == model([previous, next])
     }
   }
 }

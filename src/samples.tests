@@ -19,7 +19,7 @@ pub fn words_of(spellings: Spellings) -> List<Word> {
   spellings.map(syllables => Word { text: syllables.map(text_of).join(""), syllables })
 }
 
-fn text_of(syllable: Syllable) -> Text {
+pub fn text_of(syllable: Syllable) -> Text {
   index = (syllable.initial_index * 21 + syllable.vowel_index) * 28 + syllable.final_index
   "{Char.of(u32(0xAC00 + index)) else panic("a syllable is a character")}"
 }

@@ -29,6 +29,8 @@ None.
 12. Between rests, the timber takes the same routes at the same speed, whatever the rest.
 13. Without `--rest`, or with `--rest 5.6`, the file is byte for byte what it was before there was
     such an option, with or without cards.
+14. A word with no reading of its own is read by the rules under "Meanings and readings", and by
+    nothing else.
 
 ## Other rules
 - Words are made of whole syllables. A lone letter such as ㅏ is refused, so write 아.
@@ -73,11 +75,15 @@ None.
 - A word with no reading gets lower-case Revised Romanization, where ㅢ is always ui. A final that
   stays is k (ㄱㄲㄳㄺㅋ), n (ㄴㄵㄶ), t (ㄷㅅㅆㅈㅊㅌㅎ), l (ㄹㄼㄽㄾㅀ), m (ㅁㄻ), p (ㅂㅄㅍㄿ) or ng.
   Between syllables, only the first of these that fits applies:
-  1. Before ㅇ, a final ㅎ drops (also from ㄶ and ㅀ). What's left becomes the next initial, but ㅇ
-     stays, and of two unlike letters only the second moves. A moved ㄷ or ㅌ before ㅣ is j or ch.
-  2. A final ㅎ (also in ㄶ and ㅀ) drops before ㄱ, ㄷ, ㅈ and ㅅ, which become k, t, ch and s.
-  3. l+ㄹ, l+ㄴ and n+ㄹ give ll.
-  4. k, t and p become ng, n and m before ㄴ, ㄹ or ㅁ, and ㄹ after any final is n.
+  1. Before 혀, 혔, or any syllable that begins with ㅎ and has the vowel ㅣ, these finals merge with
+     the ㅎ: ㄱ gives k, ㄺ lk, ㅂ p, ㄼ lp, ㄷ and ㅈ ch, and ㄵ nch.
+  2. Before ㄱ (but not ㄲ), a final ㄺ is l, except in 닭, 흙, 칡, 삵 and 슭.
+  3. Before ㅇ, a final ㅎ drops (also from ㄶ and ㅀ). What's left becomes the next initial, but ㅇ
+     stays, and of two unlike letters only the second moves. A ㄷ or ㅌ that moves to the vowel ㅣ, or
+     into 여 or 였, is j or ch.
+  4. A final ㅎ (also in ㄶ and ㅀ) drops before ㄱ, ㄷ, ㅈ and ㅅ, which become k, t, ch and s.
+  5. l+ㄹ, l+ㄴ and n+ㄹ give ll.
+  6. k, t and p become ng, n and m before ㄴ, ㄹ or ㅁ, and ㄹ after any final is n.
 - The default words have meanings only when no words are given. `--cards 곰` has none.
 - `--list` writes a line for each word instead of the picture: the word, its reading and any meaning,
   separated by tabs.

@@ -41,8 +41,12 @@ seconds, or in half the rest if that's less.
 A meaning runs to the end of its argument, and has 1 to 24 code points in any language, with no `=` or
 control character. A reading has 1 to 40 ASCII letters or hyphens. A bad one of either exits 2.
 
-A word with no reading gets one in Revised Romanization, by the four rules in NOTES.md. Those go by
-spelling alone, so some words need their own reading: 꽃잎 is said kkonnip, but comes out as kkochip.
+A word with no reading gets one in Revised Romanization, by the six rules in NOTES.md. Those go by
+spelling alone, so two kinds of word need their own reading:
+- **Compounds,** such as 꽃잎/kkonnip, 서울역/seoullyeok, 맛없다/madeopda and 십육/simnyuk. Left alone,
+  they come out as kkochip, seouryeok, maseopda and sibyuk.
+- **Verbs with a final before ㅎ,** other than before 히, 혀 and their like in the first rule.
+  생각하다/saenggakada comes out as saenggakhada, since it's spelled like a noun such as 축하 (chukha).
 
 The lettering uses the viewer's fonts, so a meaning needs a font for its language. Each line is set
 to a typewriter's width to keep it on its card, which squeezes very wide characters.
@@ -89,7 +93,8 @@ of every piece's position at each tenth of a second, and from the film it writes
 - Each of the 11,172 buildings reads as its own character, to a reader that goes by shapes and
   positions alone (src/reader.tests). Its letters stand apart, with the final on the ground. How
   handsome they are was judged by eye.
-- Readings agree with a second version of the rules, for each final before each initial and vowel.
+- Readings agree with a second version of the rules, for each final before each initial and vowel and
+  before each syllable with ㅇ or ㅎ, and for each syllable before 고, 꼬 and 히.
 - Each syllable with ㅏ swings to ㅜ, and each with a lone ㄴ only gains a roof, as a pair of words.
 
 **Only tested,** on examples and on generated lists of a few short words

@@ -1,4 +1,4 @@
-// Spells how a word is said, in lower-case Revised Romanization. NOTES.md has the four rules for
+// Spells how a word is said, in lower-case Revised Romanization. NOTES.md has the rules for
 // where two syllables meet.
 import ./hangul { Consonant, Syllable }
 
@@ -73,19 +73,48 @@ table after_hieut(initial: Consonant) -> Str? {
   else    => none
 }
 
-pub fn reading_of(syllables: [Syllable]) -> Text {
-  var reading = "", final = List<Consonant>()
-  for syllable in syllables {
-    reading.add(between(final, syllable) + vowels[syllable.vowel_index])
-    final = syllable.final()
+fn merged_with_hieut(final: [Consonant]) -> Str? {
+  match final {
+    [:giyeok] => "k"
+    [:rieul, :giyeok] => "lk"
+    [:bieup] => "p"
+    [:rieul, :bieup] => "lp"
+    [:digeut | :jieut] => "ch"
+    [:nieun, :jieut] => "nch"
+    else => none
   }
-
-  reading + Ending.of(final).spelling()
 }
 
-// Spells a final together with the initial that follows it.
-fn between(final: [Consonant], next: Syllable) -> Text {
-  initial = next.initial()
+// Whether it has the vowel ㅣ, or ends as 여 and 였 do, which are short for 이어 and 이었.
+fn has_i(syllable: Syllable) -> Bool {
+  vowel = vowels[syllable.vowel_index]
+  vowel == "i" or (vowel == "yeo" and syllable.final() is [] | [:siot, :siot])
+}
+
+// These keep the k of their ㄺ before ㄱ, where a verb doesn't.
+const nouns_in_k = ['닭', '흙', '칡', '삵', '슭'].map(char => Syllable.of(char))
+
+pub fn reading_of(syllables: [Syllable]) -> Text {
+  var reading = "", previous: Syllable? = none
+  for syllable in syllables {
+    reading.add(between(previous, syllable) + vowels[syllable.vowel_index])
+    previous = syllable
+  }
+
+  reading + Ending.of(previous?.final() else []).spelling()
+}
+
+// Spells a syllable's final together with the initial that follows it.
+fn between(previous: Syllable?, next: Syllable) -> Text {
+  (final, initial) = (previous?.final() else [], next.initial())
+  if initial == [:hieut] and has_i(next) and merged_with_hieut(final) is some(sound) {
+    return sound
+  }
+
+  if final == [:rieul, :giyeok] and initial == [:giyeok] and not nouns_in_k.has(previous) {
+    return "lg"
+  }
+
   has_hieut = final.last() == :hieut
   kept = if has_hieut { final[..final.size - 1] } else { final }
   if initial == [:ieung] { return carried_over(kept, next) }
@@ -108,10 +137,9 @@ fn carried_over(final: [Consonant], next: Syllable) -> Text {
 
   staying = Int(final is [first, second] and first != second)
   moved = final[staying..]
-  is_before_i = next.vowel() == hangul.Vowel { standing: :i }
   sound = match moved {
-    [:digeut] if is_before_i => "j"
-    [:tieut] if is_before_i => "ch"
+    [:digeut] if has_i(next) => "j"
+    [:tieut] if has_i(next) => "ch"
     else => as_initial(moved)
   }
 

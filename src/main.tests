@@ -305,3 +305,17 @@ test "in the SVG, someone moves aside for the roof of ㄷ while two others stand
     expect before.size == 3 and after.count(person => before.has(person)) == 2
   })
 }
+
+test "a picture's timber moves as it does alone when another is pasted before it" with scenarios {
+  (first, second) = each(
+    ("곰=bear 문=door", "나=I 다=all"),
+    ("--rest 2 곰 문", "--rest 10 곰 문"),
+    ("나 다", "나 다"),
+  )
+
+  with_tool(() => {
+    svg = run_command(second).stdout
+    (alone, pasted) = (Player(svg), Player(svg, earlier: [run_command(first).stdout]))
+    for tick in 0..alone.duration { expect pasted.things(tick) == alone.things(tick) }
+  })
+}

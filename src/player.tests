@@ -12,13 +12,13 @@ pub data Painted { number: Int, marks: List<Mark> }
 // The picture is looked at ten times a second.
 pub type Player { root: Element, by_id: Map<Text, Element>, pub readonly duration: Int }
 
-pub fn Player.new(svg: Str) -> Player {
+// `earlier` has the pictures that come before it on a web page, where an id means the first element
+// that has it.
+pub fn Player.new(svg: Str, earlier: [Text] = []) -> Player {
   root = parse(svg)
   var by_id = Map<Text, Element>()
-  for element in root.child_where("defs").children {
-    if element.attributes.get("id") is some(id) { by_id["#{id}"] = element }
-  }
-
+  for picture in earlier { parse(picture).add_ids(edit by_id) }
+  root.add_ids(edit by_id)
   Player { root, by_id, duration: root.last_tick() }
 }
 
@@ -127,6 +127,11 @@ type Element {
 }
 
 fn Element.attribute(self, name: Str) -> Str { @attributes.get(name) else "" }
+
+fn Element.add_ids(self, edit by_id: Map<Text, Element>) {
+  if @attributes.get("id") is some(id) and not by_id.has("#{id}") { by_id["#{id}"] = self }
+  for child in @children { child.add_ids(edit by_id) }
+}
 
 fn Element.child_where(self, tag: Str) -> read Element {
   @children.first_where(child => child.tag == tag) else panic("there's no {tag}")

@@ -1,5 +1,6 @@
 import vectors { vec3 }
 import server/scenarios { CommandResult, read_file, run_command }
+import ./film { RestTicks }
 import ./player { Mark, Painted, Player }
 import ./reader
 import ./samples { Spellings, words_of }
@@ -317,5 +318,51 @@ test "a picture's timber moves as it does alone when another is pasted before it
     svg = run_command(second).stdout
     (alone, pasted) = (Player(svg), Player(svg, earlier: [run_command(first).stdout]))
     for tick in 0..alone.duration { expect pasted.things(tick) == alone.things(tick) }
+  })
+}
+
+// A picture links only to its own parts, has nothing that acts on a whole page, and shares no id
+// with a different picture. So on a page, a link can only find its own part or an exact copy.
+fn check_can_share_a_page(commands: [Text]) {
+  with_tool(() => {
+    var ids_on_page = Set<Text>()
+    for svg in Set.of(commands.map(command => run_command(command).stdout)) {
+      (ids, links) = Player(svg).ids_and_links()
+      expect not links.is_empty() and links.all(link => ids.has(link))
+      expect not svg.contains("<style") and not svg.contains("<script")
+      for id in ids {
+        expect not ids_on_page.has(id)
+        ids_on_page.add(id)
+      }
+    }
+  })
+}
+
+test "any pictures can share a page, even if they differ in just one way" (
+  spellings: Spellings,
+  rest_ticks: RestTicks,
+) with scenarios {
+  set_time_limit(120s)
+  texts = words_of(spellings).map(word => word.text)
+  words = texts.join(" ")
+  check_can_share_a_page([
+    words,
+    texts.reversed().join(" "),
+    "{words} --rest {rest_ticks / 10}.{rest_ticks % 10}",
+    "{words} --cards",
+    "{words}=a",
+    "{words}=b",
+    "{words}/b",
+  ])
+}
+
+test "so can still pictures, ponds and the default words" with scenarios {
+  check_can_share_a_page(["곰", "문", "곰 곰", "응 형 마", "", "--cards"])
+}
+
+test "a meaning that looks like a link still shows as typed" with scenarios {
+  with_tool(() => {
+    expect cards_from(`'곰=url(#soft)' '문="url(#brass)" #thing-0'`)
+      == ["gom: url(#soft)", `mun: "url(#brass)" #thing-0`]
   })
 }

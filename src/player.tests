@@ -82,6 +82,18 @@ pub fn Player.marker(self, tick: Int) -> (Spot, List<Spot>) {
   (foot, corners(low.x, low.y, high.x - low.x, high.y - low.y))
 }
 
+// The id of each element that has one, and the id that each link in the picture leads to.
+pub fn Player.ids_and_links(self) -> (List<Text>, List<Text>) {
+  attributes = @root.all_attributes()
+  ids = attributes.filter(((name, _)) => name == "id").map(((_, id)) => id)
+  links: List<Text> = attributes.filter_map(((name, value)) => {
+    if name.ends_with("href") { return "{value.trim_prefix("#")}" }
+    "{(try value.cut_text("url(").1).trim_prefix("#").cut(')').0}"
+  })
+
+  (ids, links)
+}
+
 pub fn Player.width(self) -> F64 { numbers(@root.attribute("viewBox"))[2] }
 
 pub fn Player.is_in_frame(self, spot: Spot) -> Bool {
@@ -131,6 +143,11 @@ fn Element.attribute(self, name: Str) -> Str { @attributes.get(name) else "" }
 fn Element.add_ids(self, edit by_id: Map<Text, Element>) {
   if @attributes.get("id") is some(id) and not by_id.has("#{id}") { by_id["#{id}"] = self }
   for child in @children { child.add_ids(edit by_id) }
+}
+
+fn Element.all_attributes(self) -> List<(Text, Text)> {
+  @attributes.map((name, value) => (name, value))
+    + @children.flat_map(child => child.all_attributes())
 }
 
 fn Element.child_where(self, tag: Str) -> read Element {

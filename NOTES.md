@@ -1,7 +1,12 @@
 # Notes
 
 ## Open questions
-None.
+- Does rule 15 have to hold when the page itself treats two exact copies of a picture differently?
+  They can't have different ids, since the same words make the same file, so the second draws with the
+  first's parts. If a script pauses the first or adds the second later, the second's timber keeps the
+  first's time. If the first has `display: none`, Chromium drops the second's gradients and boards. I
+  took it that pasting is all that's meant, since the cure is a picture with no ids, which wouldn't
+  look as it does today.
 
 ## Rules that must always hold
 1. Whenever the timber rests, it spells the word that I gave, in well-formed Hangul, with any final
@@ -22,15 +27,14 @@ None.
 7. Nobody is left sitting when their seat is taken away.
 8. Whenever the timber rests, the marker is at a card of the word that it spells, or on its way
    between two such cards.
-9. Cards never change how timber or people move. Without cards, and at the usual rest, the file is
-   byte for byte what it was before there were any.
+9. Cards never change how timber or people move.
 10. Every accepted meaning shows as typed, and none can break the picture.
 11. Each word rests for exactly the time that I asked, counting round the loop.
 12. Between rests, the timber takes the same routes at the same speed, whatever the rest.
-13. Without `--rest`, or with `--rest 5.6`, the file is byte for byte what it was before there was
-    such an option, with or without cards.
+13. Leaving out `--rest` makes the same file as `--rest 5.6`, with or without cards.
 14. A word with no reading of its own is read by the rules under "Meanings and readings", and by
     nothing else.
+15. A picture plays the same whatever other pictures from this program share its page.
 
 ## Other rules
 - Words are made of whole syllables. A lone letter such as ㅏ is refused, so write 아.
@@ -51,6 +55,7 @@ None.
 - When three pieces each hide part of the next, SVG can't paint them all correctly. For that moment,
   the thinnest of the overlaps is painted the wrong way round.
 - The same words and options always make the same file.
+- Every id in the SVG begins with a hash of the whole picture, so only an exact copy has the same ids.
 
 ### Rests
 - `--rest` takes 1 to 60 seconds, as ASCII digits with at most one decimal place, and is 5.6 if it's

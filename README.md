@@ -16,6 +16,9 @@ Any of the 11,172 modern syllables will do. The exit code is 2 for anything else
 picture can't be saved. The default loop lasts about two minutes and takes 1.3 MB. It's meant for a
 few words: 100 words of three syllables need about 850 MB of memory, and make a 45 MB file.
 
+You can paste the text of any number of pictures into one web page, even the same one twice. Exact
+copies share their parts, so if the page hides, pauses or adds one copy by itself, put each in an `<img>`.
+
 ## How long each word rests
 
 Each word stands still for 5.6 seconds, unless `--rest SECONDS` says otherwise. That takes 1 to 60, in
@@ -114,7 +117,10 @@ of every piece's position at each tenth of a second, and from the film it writes
 - Whenever the timber rests, the marker is at a card of its word or between two such. It keeps clear
   of the lettering, and never jumps. A slide takes as long as the timber does, or on a repeat 1.5
   seconds or half the rest, whichever is less.
-- Cards change nothing in the SVG of the timber and the people.
+- Cards change nothing in the SVG of the timber and the people, apart from the prefix of their ids.
+- Leaving out `--rest` makes the same file as `--rest 5.6`.
+- A picture links only to its own parts, and shares no id with a different picture. That rests on a
+  64-bit hash.
 
 **Only tested,** on six lists, the longest of 15 words, each at four rests (test/playback.py)
 - The SVG is well-formed XML, each piece is shown exactly once at all times, and every animation ends
@@ -122,8 +128,8 @@ of every piece's position at each tenth of a second, and from the film it writes
 
 **Only tested,** on the built program (test/cards.py)
 - Every character up to U+FFFD that a meaning may have comes back from an XML parser as typed.
-- Without cards, four lists make the same bytes as they did before there were cards. With cards, three
-  make the same as before there was `--rest`. All seven do with `--rest 5.6` too.
+- Apart from the prefix of their ids, four lists without cards and three with them make the same bytes
+  as earlier versions did. Each makes exactly the same file with `--rest 5.6`.
 
 No test opens a browser, or checks the colors, the trees or how the table looks.
 

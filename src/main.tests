@@ -187,6 +187,18 @@ test "the rest sets how long the loop is, and one word is still a still" with sc
   })
 }
 
+test "leaving out the rest makes the same file as 5.6 seconds" (
+  spellings: Spellings,
+  has_cards: Bool,
+) with scenarios {
+  set_time_limit(120s)
+  words = words_of(spellings).map(word => word.text).join(" ")
+  command = if has_cards { "--cards {words}" } else { words }
+  with_tool(() => {
+    expect run_command(command) == run_command("--rest 5.6 {command}")
+  })
+}
+
 test "of several rests the last counts, but each has to be good" with scenarios {
   with_tool(() => {
     expect run_command("--rest 3 --rest 2 곰 문") == run_command("--rest 2 곰 문")
@@ -206,10 +218,16 @@ test "the help shows --rest, which needs a value" with scenarios {
   })
 }
 
-// All that's in the file after the title, apart from the cards and the size of the table.
-fn model_in(svg: Str) -> List<Str> {
-  model = svg.cut_text("<g id=\"cards\"").0.trim_suffix("</svg>\n")
-  model.split('\n').list()[1..].filter(line => not line.contains("url(#boards)"))
+// All that's in the file after the title, apart from the cards, the size of the table and the
+// prefix of the ids.
+fn model_in(svg: Str) -> List<Text> {
+  prefix = svg.cut_text("<filter id=\"").1?.cut_text("soft").0 else panic("there's no filter")
+  bare = svg.replace(prefix, "")
+  model = bare.cut_text("<g id=\"cards\"").0.trim_suffix("</svg>\n")
+  model.split('\n')
+    .list()[1..]
+    .filter(line => not line.contains("url(#boards)"))
+    .map(line => "{line}")
 }
 
 test "cards change nothing about the timber or the people" (spellings: Spellings) with scenarios {

@@ -1,6 +1,7 @@
 // Puts the whole SVG together.
 import markup
 import vectors { vec2 }
+import xxh
 import ./cards
 import ./courtyard { Courtyard }
 import ./drafting_table
@@ -72,7 +73,18 @@ pub fn draw(
     {fixtures.draw(yard, plot_count)}
     {stack(things, film.duration)}{foreground}</svg>
     """
-  page.xml() + "\n"
+  with_own_ids(page.xml() + "\n")
+}
+
+// What comes just before an id, or a link to one. No word, reading or meaning can have an `=`.
+const before_ids = [` id="`, ` id='`, ` href="#`, ` href='#`, `="url(#`, `='url(#`]
+
+// On a web page, a link finds the first element with its id, in whichever picture that is. So each
+// id begins with a hash of the whole picture, and only an exact copy has the same ones.
+fn with_own_ids(take svg: Text) -> Text {
+  prefix = "p{xxh.xxh64(svg).hex(16)}-"
+  for before in before_ids { svg = svg.replace(before, before + prefix) }
+  svg
 }
 
 // Takes in the landmarks, and everything that moves wherever it goes.

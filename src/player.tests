@@ -26,14 +26,14 @@ pub fn Player.new(svg: Str, earlier: [Text] = []) -> Player {
 pub fn Player.things(self, tick: Int) -> List<Painted> {
   @root.children.filter_map(element => {
     if element.tag != "use" or element.display(tick) == "none" { return none }
-    number = element.attribute("href").trim_prefix("#thing-").to_int() else panic("not a thing")
+    number = element.attribute("href").cut_text("-thing-").1?.to_int() else panic("not a thing")
     Painted { number, marks: @marks(element, tick) }
   })
 }
 
 // What's in the blurred group, which has the trees' shadows and then each thing's.
 pub fn Player.shadows(self, tick: Int) -> List<List<Mark>> {
-  group = @root.children.first_where(element => element.attribute("filter") == "url(#soft)")
+  group = @root.children.first_where(element => element.attribute("filter").ends_with("-soft)"))
     else panic("there are no shadows")
   group.children.map(element => @marks(element, tick))
 }
@@ -43,7 +43,8 @@ pub data Lettering { text: Text, corners: List<Spot>, size: F64 }
 pub data PaperCard { corners: List<Spot>, lines: List<Lettering> }
 
 pub fn Player.cards(self) -> List<PaperCard> {
-  group = @root.children.first_where(element => element.attribute("id") == "cards") else return []
+  group =
+    @root.children.first_where(element => element.attribute("id").ends_with("cards")) else return []
   expect group.last_tick() == 0 and group.attribute("text-anchor") == "middle"
   group.children.map(card => {
     matrix = card.numbers_at("transform", 0)
@@ -71,7 +72,7 @@ pub fn Player.cards(self) -> List<PaperCard> {
 
 // Where the marker's foot is, and a box around it and its shadow.
 pub fn Player.marker(self, tick: Int) -> (Spot, List<Spot>) {
-  group = @root.children.first_where(element => element.attribute("id") == "marker")
+  group = @root.children.first_where(element => element.attribute("id").ends_with("marker"))
     else panic("there's no marker")
   foot = transformed("translate", group.children[0].numbers_at("transform", tick), vec2(0.0, 0.0))
   var low = foot, high = foot

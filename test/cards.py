@@ -8,7 +8,7 @@ import xml.etree.ElementTree as ET
 
 SVG = "{http://www.w3.org/2000/svg}"
 
-# The start of the SHA-256 of each picture, from the program as it was before it had cards.
+# The start of the SHA-256 of each picture, from the program as it was before it had cards. Ids had no prefix then.
 BEFORE_CARDS = {
     "": "a749a7d886f1eac4cb4cb9aa27c6dafc",
     "곰": "82928658692307aae8b0a337729ba02f",
@@ -44,14 +44,16 @@ def check_table_fills_picture(root):
 
 def check_shown_as_typed(meanings):
     root = ET.fromstring(run(["곰=" + meaning for meaning in meanings]).stdout)
-    cards = root.find(SVG + "g[@id='cards']")
+    [cards] = (group for group in root if group.get("id", "").endswith("-cards"))
     assert [[line.text for line in card.iter(SVG + "text")] for card in cards] == [["gom", text] for text in meanings]
     check_table_fills_picture(root)
 
 
 for words, digest in (BEFORE_CARDS | BEFORE_REST).items():
-    for rest in ([], ["--rest", "5.6"]):
-        assert hashlib.sha256(run(rest + words.split()).stdout).hexdigest().startswith(digest), (rest, words)
+    svg = run(words.split()).stdout
+    assert run(["--rest", "5.6", *words.split()]).stdout == svg, words
+    prefix = re.search(rb'id="(\w+-)soft"', svg)[1]
+    assert hashlib.sha256(svg.replace(prefix, b"")).hexdigest().startswith(digest), words
 
 check_shown_as_typed(["</text></svg>", "&amp; &#0; ]]> <!--", "'a'  \"b\" \\ {c};", "a\u00a0\u2028b", "Ba\u0308r", "\u202eדוב"])
 

@@ -57,7 +57,7 @@ def check_loop_closes(root):
 
 def check_each_thing_is_shown_once(root):
     # For each thing, how the number of its displayed uses changes at each time.
-    changes = {"#" + group.get("id"): defaultdict(int) for group in root.iter() if group.get("id", "").startswith("thing-")}
+    changes = {"#" + group.get("id"): defaultdict(int) for group in root.iter() if "-thing-" in group.get("id", "")}
     for use in root.findall(SVG + "use"):
         times, values = keys(use[0]) if len(use) else ([0], [use.get("display")])
         was_shown = False

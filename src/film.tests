@@ -121,6 +121,13 @@ test "so do one word, repeats, trades of place and crowded syllables" {
   check(built_from(each("곰", "곰 곰 문", "가나 나가", "응 쀍쀍 이", "꽃 쌀 많 읊", "곰문 문곰")))
 }
 
+test "a beam that passes close to a ring doesn't cut its rim between two ticks" {
+  (text, rest_ticks) =
+    each(("화요일 안녕하세요", 56), ("맛있어요 시장", 56), ("맛있어요 시장", 20), ("가방 어제", 56))
+
+  check_nothing_collides(filmed(built_from(text), rest_ticks))
+}
+
 test "곰 turns over on the spot, and takes its time" {
   film = filmed(built_from("곰 문"))
   expect film.tracks.size == 10

@@ -1,7 +1,9 @@
 import vectors { vec3 }
 import ./building { Slot }
 import ./courtyard { street_depth }
-import ./samples { Spellings, built, built_from, filmed, is_inside, words_of }
+import ./samples {
+  Spellings, blended, built, built_from, filmed, is_inside, meet_on_the_way, words_of,
+}
 import ./timber { Kind, Point, depth }
 
 // Blending between ticks cuts the corner of a turn, by much less than this.
@@ -29,18 +31,9 @@ fn edge_points(piece: Piece) -> List<Point> {
   points
 }
 
-fn halfway(a: Piece, b: Piece) -> Piece {
-  Piece {
-    ..a,
-    center: a.center.mix(b.center, 0.5),
-    spin: (a.spin + b.spin) / 2.0,
-    tilt: (a.tilt + b.tilt) / 2.0,
-  }
-}
-
 fn check_nothing_collides(film: Film) {
   for tick in 0..film.duration {
-    pieces = film.tracks.map(track => halfway(track[tick], track[tick + 1]))
+    pieces = film.tracks.map(track => blended(track[tick], track[tick + 1], 0.5))
     for number, piece in pieces {
       if film.tracks[number][tick] == film.tracks[number][tick + 1] { continue }
       points = edge_points(piece)
@@ -50,6 +43,12 @@ fn check_nothing_collides(film: Film) {
         if other_number == number or (other.center - piece.center).length() > reach { continue }
         axes = other.axes()
         expect not points.any(point => is_inside(point, other, axes, margin: -slack))
+        (track, other_track) = (film.tracks[number], film.tracks[other_number])
+        expect not meet_on_the_way(
+          (track[tick], track[tick + 1]),
+          (other_track[tick], other_track[tick + 1]),
+          slack,
+        )
       }
     }
   }

@@ -23,7 +23,7 @@
 
    Rules 3 and 4 come first in one case: an unbroken run of showpieces with two or more swings in
    it, counting round the loop, such as `삭각 숙각 숙국`. There two like beams may trade places.
-6. Wood never passes through wood, the table or a person.
+6. Wood never passes through wood, the table or a person, at any moment of the loop.
 7. Nobody is left sitting when their seat is taken away.
 8. Whenever the timber rests, the marker is at a card of the word that it spells, or on its way
    between two such cards.
@@ -52,6 +52,8 @@
   usually move whole too. But bringing every piece home can mean that two like beams trade places,
   which may break one up. That's done where it's least missed. So the ㅏ of `사람 창문` doesn't swing,
   and the 학 of `학교 학생 양` doesn't stand still.
+- Blending between ticks cuts the corner of a turn, so pieces that touch as they turn may overlap by a
+  hundredth or two of a beam's width. That's less than their outlines are thick.
 - When three pieces each hide part of the next, SVG can't paint them all correctly. For that moment,
   the thinnest of the overlaps is painted the wrong way round.
 - The same words and options always make the same file.

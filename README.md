@@ -89,7 +89,7 @@ of every piece's position at each tenth of a second, and from the film it writes
   ever: making the plan, once src/links.stet has suggested which pieces to reuse.
 
 **Checked on every run,** which stops rather than write a wrong picture
-- Each move finds a route that's clear of the other timber.
+- Each move finds a route that's clear of the other timber, at the ticks and between them.
 - Each route comes within rounding of its goal, so that setting a piece down there isn't a jump.
 
 **Only tested,** on all syllables
@@ -109,7 +109,8 @@ of every piece's position at each tenth of a second, and from the film it writes
   gains a roof. Rule 5 in NOTES.md has the one exception. Other changes have no such guarantee.
 - Each word rests for exactly the time asked, and the timber's poses between rests don't depend on it.
 - No piece makes a needless trip from the courtyard between rests, or changes size on the way.
-- Nothing jumps, and wood doesn't pass through wood, the table or a person.
+- Nothing jumps, and wood doesn't pass through wood, the table or a person. Wood is compared with wood
+  at each sixteenth of a tick, to a twentieth of a beam's width, and also in thousands of near misses.
 - People are up a second or more before their seat moves.
 - Good meanings and readings are accepted as typed, and bad ones are refused.
 - Cards lie in order, apart, and in front of all that moves. Their lettering is inside them, and 14

@@ -26,3 +26,14 @@ test "a ring can be drawn out past the corner of a beam" {
   drawn_out = Sweep { from: Solid.of(ring), to: Solid.of(ring.moved(vec3(0.0, 0.0, 3.0))) }
   expect drawn_out.parting(Sweep.still(beam_at(0.0, 0.0))) is not none
 }
+
+test "a beam can go round the edge of a ring, but can't cut across it" {
+  ring = Piece { kind: :large_ring, center: vec3(0.0, 0.0, 0.0) }
+  beam = Piece { kind: :beam_2, center: vec3(5.2, 1.5, 0.0) }
+  (still, passing) = (Step { from: ring, to: ring }, vec3(0.0, -3.0, 0.0))
+  expect Step { from: beam, to: beam.moved(passing) }.clears(still)
+
+  nearer = beam.moved(vec3(-0.46, 0.0, 0.0))
+  expect Step { from: nearer, to: nearer }.clears(still)
+  expect not Step { from: nearer, to: nearer.moved(passing) }.clears(still)
+}

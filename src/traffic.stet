@@ -1,7 +1,7 @@
 // Times the moves of one change of word, so that as much happens at once as can without a
 // collision.
 import ./routes { Route }
-import ./solid { Solid, Sweep }
+import ./solid { Solid, Step, Sweep }
 import ./timber { Piece, Point, rounding }
 
 // A box along the table's axes, which rules out most collisions cheaply.
@@ -66,7 +66,12 @@ fn Track.hits(self, start: Int, other: Track) -> Bool {
     (other_from, other_to) = (other.at(tick), other.at(tick + 1))
     if not from.extent.union(to.extent).meets(other_from.extent.union(other_to.extent)) { continue }
     sweep = Sweep { from: from.solid, to: to.solid }
-    if sweep.parting(Sweep { from: other_from.solid, to: other_to.solid }) is none { return true }
+    direction = sweep.parting(Sweep { from: other_from.solid, to: other_to.solid }) else return true
+
+    // They're apart at both ticks. Unless the plane between them has turned, that settles it.
+    if to.solid.is_before(other_to.solid, direction) { continue }
+    step = Step { from: from.piece, to: to.piece }
+    if not step.clears(Step { from: other_from.piece, to: other_to.piece }) { return true }
   }
 
   false

@@ -218,6 +218,20 @@ test "the help shows --rest, which needs a value" with scenarios {
   })
 }
 
+test "the help says that one rest goes for all the words" with scenarios {
+  with_tool(() => {
+    result = run_command(each("--help", "-h", "곰 --rest 2 --help"))
+    expect result.exit_code == 0 and result.stderr == ""
+    expect result.stdout.starts_with("usage: remodel [options] [WORD...]\n")
+    expect result.stdout.lines().any(line => {
+      line.starts_with("  --rest SECONDS") and line.contains("one rest for all the words")
+    })
+
+    expect not result.stdout.contains("repeated")
+    expect run_command("--rest 2 곰 --rest 10 문") == run_command("--rest 10 곰 문")
+  })
+}
+
 // All that's in the file after the title, apart from the cards, the size of the table and the
 // prefix of the ids.
 fn model_in(svg: Str) -> List<Text> {

@@ -22,7 +22,7 @@ copies share their parts, so if the page hides, pauses or adds one copy by itsel
 ## How long each word rests
 
 Each word stands still for 5.6 seconds, unless `--rest SECONDS` says otherwise. That takes 1 to 60, in
-digits with at most one decimal place, and anything else exits 2.
+digits with at most one decimal place, and anything else exits 2. One rest goes for all the words.
 
     tmp/main --rest 2 곰 문 -o tmp/banner.svg         # a quick loop for a web page
     tmp/main --rest 12.5 --cards -o tmp/class.svg     # time to copy each word down

@@ -15,9 +15,11 @@ import ./routes { ticks_per_second }
 // Writes a looping SVG in which a wooden model of each Korean word is rebuilt as the next.
 data Options {
   words: List<Text>,  // words in Hangul, such as 곰 문, 곰=bear or 꽃잎/kkonnip=petal
-  cards: Bool,  // lay out a card for each word, as any meaning or reading does
-  list: Bool,  // write each word, its reading and its meaning instead of the picture
-  rest: List<Text>,  // how long each word stands still: 1 to 60, such as 3 or 12.5 (5.6 by default)
+  cards: Bool,        // lay out a card for each word, as any meaning or reading does
+  list: Bool,         // write each word, its reading and its meaning instead of the picture
+  // how long a word stands still, with one rest for all the words: 1 to 60, such as 3 or 12.5 (5.6
+  // by default)
+  rest: List<Text>,
   out: cli.File?,  // save the picture here instead of printing it
 }
 
@@ -54,8 +56,18 @@ fn report(exit_code: u8, message: Str) -> u8 {
   io.report(exit_code, "remodel: {system.unquoted_line(message)}")
 }
 
+// --rest is a List so that each value given is checked. But only the last one counts, so the help
+// leaves out what cli says about a List.
+fn print_help(lines: [LogLine]) -> u8 {
+  for line in lines { Console.print(line.trim_suffix(" (can be repeated)")) }
+  0
+}
+
 fn main() -> u8 {
-  options = cli.read<Options>("remodel") catch e { return cli.report(e) }
+  options = cli.read<Options>("remodel", prints_help: false) catch e {
+    return if e.reason is :help { print_help(e.help) } else { cli.report(e) }
+  }
+
   var rest_ticks: RestTicks = default_rest_ticks
   for typed in options.rest {
     rest_ticks = read_rest(typed) else return report(

@@ -17,8 +17,7 @@ data Options {
   words: List<Text>,  // words in Hangul, such as 곰 문, 곰=bear or 꽃잎/kkonnip=petal
   cards: Bool,        // lay out a card for each word, as any meaning or reading does
   list: Bool,         // write each word, its reading and its meaning instead of the picture
-  // how long a word stands still, with one rest for all the words: 1 to 60, such as 3 or 12.5 (5.6
-  // by default)
+  // how long words stand still, one rest for all the words: 1 to 60, such as 12.5 (5.6 by default)
   rest: List<Text>,
   out: cli.File?,  // save the picture here instead of printing it
 }

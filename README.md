@@ -52,7 +52,9 @@ spelling alone, so two kinds of word need their own reading:
   생각하다/saenggakada comes out as saenggakhada, since it's spelled like a noun such as 축하 (chukha).
 
 The lettering uses the viewer's fonts, so a meaning needs a font for its language. Each line is set
-to a typewriter's width to keep it on its card, which squeezes very wide characters.
+to a typewriter's width to keep it on its card, which squeezes very wide characters. A browser shrinks
+the picture to fit, so with 20 cards in a window of 1,280 by 720, meanings are only about 9 to 11
+pixels high.
 
 ## How sure it is
 

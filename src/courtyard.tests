@@ -1,5 +1,5 @@
 import ./samples { Spellings, built, built_from, words_of }
-import ./solid { Solid, Sweep, world_axes }
+import ./solid { Solid, world_axes }
 
 test "every spare piece has its own seat, inside the courtyard" (spellings: Spellings) {
   planned = plan.for_words(built(words_of(spellings)))
@@ -14,7 +14,7 @@ test "every spare piece has its own seat, inside the courtyard" (spellings: Spel
     expect solid.center.x.abs() + solid.reach(world_axes[0]) < yard.width / 2.0
     expect solid.center.z - solid.reach(world_axes[2]) > street_depth
     expect solid.center.z + solid.reach(world_axes[2]) < yard.front
-    expect solids[..index].all(other => Sweep.still(solid).parting(Sweep.still(other)) is not none)
+    expect solids[..index].all(other => solid.is_apart_from(other))
   }
 }
 

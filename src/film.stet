@@ -1,7 +1,7 @@
 // Turns a plan into every piece's pose at every tick of the loop.
+import ./collision { overlap }
 import ./plan { Plan, Shift, Stage, is_shifted }
 import ./routes { Route, ends_at }
-import ./solid { Solid, Sweep }
 import ./timber { Piece }
 import ./traffic { Traffic }
 
@@ -276,9 +276,4 @@ fn in_the_way(traffic: Traffic, shift: Shift, pending: [Shift], goals: [Piece]) 
     other != shift
       and other.pieces.any(piece => ends.any(goal => overlap(goal, traffic.settled(piece))))
   })
-}
-
-fn overlap(a: Piece, b: Piece) -> Bool {
-  (a.center - b.center).length() < (a.kind.length + b.kind.length) / 2.0 + 2.0
-    and Sweep.still(Solid.of(a)).parting(Sweep.still(Solid.of(b))) is none
 }

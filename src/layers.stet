@@ -2,12 +2,12 @@
 // Things are painted a layer at a time, and in their own order within a layer.
 import graph { Graph }
 import vectors { Vec2, vec2 }
-import ./solid { Solid, Sweep }
+import ./solid { Solid, Sweep, direction_between }
 import ./timber { rounding }
 import ./view { camera }
 
 // Returns the lowest layer for each thing that puts it over what it hides during the sweep.
-pub fn layers_for(sweeps: [Sweep]) -> List<Int> {
+pub fn layers_for(sweeps: [Sweep<Solid>]) -> List<Int> {
   var hides = hidden_by_each(sweeps)
   loop {
     order = Graph.of_lists(hides).reverse_toposort() catch cycle {
@@ -27,7 +27,7 @@ pub fn layers_for(sweeps: [Sweep]) -> List<Int> {
 }
 
 // For each thing, lists those that it hides some part of.
-fn hidden_by_each(sweeps: [Sweep]) -> List<List<Int>> {
+fn hidden_by_each(sweeps: [Sweep<Solid>]) -> List<List<Int>> {
   bounds = sweeps.map(bounds_of)
   var hides = List.filled(sweeps.size, List<Int>())
   for index, sweep in sweeps {
@@ -37,7 +37,8 @@ fn hidden_by_each(sweeps: [Sweep]) -> List<List<Int>> {
       }
 
       // If no plane parts them, the two only come close, and their centers will do.
-      direction = sweep.parting(sweeps[other]) else sweeps[other].from.center - sweep.from.center
+      direction =
+        direction_between(sweep, sweeps[other]) else sweeps[other].from.center - sweep.from.center
       if direction.dot(camera.toward) > 0.0 {
         hides[other].push(index)
       } else {
@@ -51,7 +52,7 @@ fn hidden_by_each(sweeps: [Sweep]) -> List<List<Int>> {
 
 // When each thing in a cycle hides the next, no order is right, and one has to be painted under
 // what it hides. That shows least where the two overlap least.
-fn give_up_thinnest(edit hides: List<List<Int>>, cycle: [Int], sweeps: [Sweep]) {
+fn give_up_thinnest(edit hides: List<List<Int>>, cycle: [Int], sweeps: [Sweep<Solid>]) {
   (front, back) = List
       .filled_by(cycle.size, at => (cycle[at], cycle[(at + 1) % cycle.size]))
       .min_by(((a, b)) => overlap(sweeps[a], sweeps[b]))
@@ -61,7 +62,7 @@ fn give_up_thinnest(edit hides: List<List<Int>>, cycle: [Int], sweeps: [Sweep]) 
 
 // How far the two would have to be moved for the camera to see a gap between them all through the
 // sweep. It's negative if there's a gap already.
-fn overlap(a: Sweep, b: Sweep) -> F64 {
+fn overlap(a: Sweep<Solid>, b: Sweep<Solid>) -> F64 {
   var least = F64.infinity()
   for solid in [a.from, b.from] {
     for edge in solid.axes {
@@ -94,4 +95,4 @@ fn Bounds.meets(self, other: Bounds) -> Bool {
     and other.low.y < @high.y
 }
 
-fn bounds_of(sweep: Sweep) -> Bounds { Bounds.of(sweep.from).union(Bounds.of(sweep.to)) }
+fn bounds_of(sweep: Sweep<Solid>) -> Bounds { Bounds.of(sweep.from).union(Bounds.of(sweep.to)) }

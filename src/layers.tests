@@ -6,7 +6,7 @@ import ./samples { Spellings }
 import ./timber { Piece, Point, depth }
 import ./people
 
-fn beam(x: F64, y: F64, z: F64, spin: F64 = 0.0) -> Sweep {
+fn beam(x: F64, y: F64, z: F64, spin: F64 = 0.0) -> Sweep<Solid> {
   Sweep.still(Solid.of(Piece { kind: :beam_5, center: vec3(x, y, z), spin }))
 }
 
@@ -100,7 +100,7 @@ fn is_mispainted(beams: [Solid], order: [Int], margin: F64) -> Bool {
 
 // One beam crosses in front of another, and a third comes forward in the corner between them. From
 // one side or another, that's how three beams come to hide each other in turn.
-fn huddle(edit rng: random.Rng) -> List<Sweep> {
+fn huddle(edit rng: random.Rng) -> List<Sweep<Solid>> {
   (angle, lane) = (rng.float() * 360.0, depth + rng.float())
   places = [
     (vec3(0.0, 0.0, 0.0), 90.0),

@@ -1,4 +1,4 @@
-import ./solid { Solid, Sweep }
+import ./solid { Solid }
 import ./timber { rounding }
 
 const full_room = Room { width: 11, height: 7 }
@@ -36,9 +36,7 @@ test "a consonant stays in its room, and its pieces don't overlap" {
       expect overhang < F64(room.width) / 2.0 + 0.1
       expect solid.bottom() > -rounding
       expect solid.center.y + solid.reach(vec3(0.0, 1.0, 0.0)) < F64(room.height) + 0.5 + rounding
-      for other in solids[..index] {
-        expect Sweep.still(solid).parting(Sweep.still(other)) is not none
-      }
+      for other in solids[..index] { expect solid.is_apart_from(other) }
     }
   }
 }

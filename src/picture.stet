@@ -105,7 +105,7 @@ fn frame_around(things: [Thing], landmarks: [Point]) -> Bounds {
 // SVG can't reorder its elements as it plays. So each thing is defined once and has a `use` in
 // every layer that it ever needs, and exactly one of those is displayed at a time.
 fn stack(things: [Thing], duration: Int) -> List<Html> {
-  var by_tick = List<List<Int>>(), previous = List<Sweep>()
+  var by_tick = List<List<Int>>(), previous = List<Sweep<Solid>>()
   for tick in 0..duration {
     sweeps = things.map(thing => Sweep { from: thing.solids[tick], to: thing.solids[tick + 1] })
     by_tick.push(if sweeps == previous { by_tick[tick - 1] } else { layers.layers_for(sweeps) })

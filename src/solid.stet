@@ -1,4 +1,4 @@
-// The space that something fills, and whether two things keep clear of each other.
+// The space that something fills, and the planes that lie between two things.
 import vectors { vec3 }
 import ./timber { Piece, Point, depth, rounding }
 
@@ -44,21 +44,27 @@ pub fn Solid.is_before(self, other: Solid, direction: Point) -> Bool {
   @gap_to(other, direction) >= -rounding
 }
 
-// Where a solid is at the start and the end of a short, straight movement.
-pub data Sweep { from: Solid, to: Solid }
+// Whether a plane is found between the two, which may touch.
+pub fn Solid.is_apart_from(self, other: Solid) -> Bool {
+  direction_between(Sweep.still(self), Sweep.still(other)) is not none
+}
 
-pub fn Sweep.still(solid: Solid) -> Sweep { Sweep { from: solid, to: solid } }
+// One tick's movement: where something is at its two ends, which the picture blends between.
+pub data Sweep<T> { from: T, to: T }
 
-// Finds a plane that's between the two at both ends of their movement, and returns the direction
-// across it toward `other` at the start. It returns none if there's no such plane, and may if they
-// only come close. The plane can turn with them, and then they may still meet on the way.
-pub fn Sweep.parting(self, other: Sweep) -> Point? {
-  at_start = likely_partings(@from, other.from)
-  at_end = likely_partings(@to, other.to)
+pub fn Sweep.still<T: Copy>(value: T) -> Sweep<T> { Sweep { from: value, to: value } }
+
+pub fn Sweep.map<T, U>(self, f: fn(T) -> U) -> Sweep<U> { Sweep { from: f(@from), to: f(@to) } }
+
+// Which way `b` lies from `a` at the start, across a plane that's between them at both ends. It's
+// none if there's no such plane, and may be if they only come close. The plane can turn with them,
+// so this doesn't say that they're clear on the way. `collision.collide` says that.
+pub fn direction_between(a: Sweep<Solid>, b: Sweep<Solid>) -> Point? {
+  at_start = likely_partings(a.from, b.from)
+  at_end = likely_partings(a.to, b.to)
   for index, direction in at_start {
     for sign in [1.0, -1.0] {
-      if @from.is_before(other.from, direction * sign)
-          and @to.is_before(other.to, at_end[index] * sign) {
+      if a.from.is_before(b.from, direction * sign) and a.to.is_before(b.to, at_end[index] * sign) {
         return direction * sign
       }
     }
@@ -67,43 +73,8 @@ pub fn Sweep.parting(self, other: Sweep) -> Point? {
   none
 }
 
-// A piece's poses at two moments, which the picture blends between.
-pub data Step { from: Piece, to: Piece }
-
-fn Step.halves(self) -> (Step, Step) {
-  middle = Piece {
-    kind: @from.kind,
-    center: @from.center.mix(@to.center, 0.5),
-    spin: (@from.spin + @to.spin) / 2.0,
-    tilt: (@from.tilt + @to.tilt) / 2.0,
-  }
-
-  (Step { from: @from, to: middle }, Step { from: middle, to: @to })
-}
-
-// Blending cuts the corner of a turn, so beams that touch may overlap by this much between ticks.
-// It's a fifth of a pixel.
-const graze = 0.02
-
-// Whether the two are clear at every moment, because a plane that doesn't turn stays between them.
-// It takes several to get round a corner, so each half of the step may have its own, and so on. If
-// the halvings run out, they're too close to tell, and count as meeting.
-pub fn Step.clears(self, other: Step, halvings: Int = 6) -> Bool {
-  (from, other_from) = (Solid.of(@from), Solid.of(other.from))
-  (to, other_to) = (Solid.of(@to), Solid.of(other.to))
-  least_gap = if from.is_round or other_from.is_round { -rounding } else { -graze }
-  var directions = likely_partings(from, other_from).flat_map(way => [way, -way])
-  if shortest_way(from, other_from) is some(way) { directions.push(way) }
-  for way in directions {
-    if min(from.gap_to(other_from, way), to.gap_to(other_to, way)) >= least_gap { return true }
-  }
-
-  if halvings == 0 { return false }
-  (own, others) = (@halves(), other.halves())
-  own.0.clears(others.0, halvings - 1) and own.1.clears(others.1, halvings - 1)
-}
-
-fn likely_partings(a: Solid, b: Solid) -> [Point; 7] {
+// The directions across the planes that are most likely to lie between the two.
+pub fn likely_partings(a: Solid, b: Solid) -> [Point; 7] {
   // Something can be beside a ring in any direction. The one to try is toward its center.
   through = if a.is_round { a.axes[2] } else { b.axes[2] }
   offset = b.center - a.center
@@ -118,7 +89,7 @@ fn likely_partings(a: Solid, b: Solid) -> [Point; 7] {
 
 // Roughly the direction of the shortest line from one to the other, which suits a ring's rim and a
 // corner. It's found by going back and forth between their nearest points.
-fn shortest_way(a: Solid, b: Solid) -> Point? {
+pub fn shortest_way(a: Solid, b: Solid) -> Point? {
   var on_a = a.center
   for _ in 0..8 { on_a = a.nearest_to(b.nearest_to(on_a)) }
   (b.nearest_to(on_a) - on_a).normalize()

@@ -1,31 +1,9 @@
 // Times the moves of one change of word, so that as much happens at once as can without a
 // collision.
+import ./collision { Extent, Pose, collide }
 import ./routes { Route }
-import ./solid { Solid, Step, Sweep }
-import ./timber { Piece, Point, rounding }
-
-// A box along the table's axes, which rules out most collisions cheaply.
-data Extent { low: Point, high: Point }
-
-fn Extent.union(self, other: Extent) -> Extent {
-  Extent { low: @low.min(other.low), high: @high.max(other.high) }
-}
-
-fn Extent.meets(self, other: Extent) -> Bool {
-  overlap = @high.min(other.high) - @low.max(other.low)
-  overlap.x > rounding and overlap.y > rounding and overlap.z > rounding
-}
-
-data Pose { piece: Piece, solid: Solid, extent: Extent }
-
-fn Pose.of(piece: Piece) -> Pose {
-  solid = Solid.of(piece)
-  Pose {
-    piece,
-    solid,
-    extent: Extent { low: piece.center - solid.extent(), high: piece.center + solid.extent() },
-  }
-}
+import ./solid { Sweep }
+import ./timber { Piece }
 
 // A piece's pose at each tick. It stays in the last one. `extent` covers them all.
 type Track { poses: List<Pose>, extent: Extent }
@@ -45,6 +23,8 @@ fn Track.last_tick(self) -> Int { @poses.size - 1 }
 
 fn Track.at(self, tick: Int) -> read Pose { @poses[min(tick, @last_tick())] }
 
+fn Track.sweep(self, tick: Int) -> Sweep<read Pose> { Sweep { from: @at(tick), to: @at(tick + 1) } }
+
 spec fn Track.end(self) -> Piece { @poses[@poses.size - 1].piece }
 
 // Waits until `start`, and then goes on along the other track.
@@ -62,16 +42,7 @@ fn Track.continue_with(edit self, other: Track, start: Int) {
 fn Track.hits(self, start: Int, other: Track) -> Bool {
   if not @extent.meets(other.extent) { return false }
   for tick in start..max(start + @last_tick(), other.last_tick()) {
-    (from, to) = (@at(tick - start), @at(tick + 1 - start))
-    (other_from, other_to) = (other.at(tick), other.at(tick + 1))
-    if not from.extent.union(to.extent).meets(other_from.extent.union(other_to.extent)) { continue }
-    sweep = Sweep { from: from.solid, to: to.solid }
-    direction = sweep.parting(Sweep { from: other_from.solid, to: other_to.solid }) else return true
-
-    // They're apart at both ticks. Unless the plane between them has turned, that settles it.
-    if to.solid.is_before(other_to.solid, direction) { continue }
-    step = Step { from: from.piece, to: to.piece }
-    if not step.clears(Step { from: other_from.piece, to: other_to.piece }) { return true }
+    if collide(@sweep(tick - start), other.sweep(tick)) { return true }
   }
 
   false

@@ -3,10 +3,8 @@ import ./collision { overlap }
 import ./plan { Plan, Shift, Stage, is_shifted }
 import ./routes { Route, ends_at }
 import ./timber { Piece }
+import ./timing { RestTicks }
 import ./traffic { Traffic }
-
-// How long each word stands still. The limits, of 1 and 60 seconds, come from the ticket.
-pub type RestTicks = Int where 10 <= it <= 600
 
 pub data Film {
   // Each piece's poses, from tick 0 to `duration`, which is tick 0 again.

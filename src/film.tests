@@ -132,7 +132,7 @@ test "곰 turns over on the spot, and takes its time" {
   expect film.tracks.size == 10
   expect film.tracks.all(track => track.all(piece => piece.center.z == 0.0))
   expect film.tracks.all(track => track[film.duration / 2].spin == track[0].spin - 180.0)
-  expect film.duration / 2 - film.rest_ticks > 5 * routes.ticks_per_second
+  expect film.duration / 2 - film.rest_ticks > 5 * timing.ticks_per_second
 }
 
 // How many ticks the timber stands still for, each time that it does.

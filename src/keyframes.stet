@@ -1,6 +1,6 @@
 // Writes values that change through the loop as SVG's own animation elements, which need no script.
 import markup
-import ./routes { ticks_per_second }
+import ./timing { ticks_per_second }
 import ./view { number }
 
 pub data Key<T> { tick: Int, value: T }

@@ -5,12 +5,12 @@ import system
 import ./building
 import ./courtyard
 import ./entries { Entry }
-import ./film { RestTicks }
+import ./film
 import ./hangul
 import ./people
 import ./picture
 import ./plan
-import ./routes { ticks_per_second }
+import ./timing { RestTicks, default_rest_ticks, read_rest }
 
 // Writes a looping SVG in which a wooden model of each Korean word is rebuilt as the next.
 data Options {
@@ -28,17 +28,6 @@ const default_words: List<Text> = [
   "곰=bear", "문=door", "날=day", "달=moon", "바다=sea", "부두=wharf", "마당=courtyard",
   "공원=park",
 ]
-
-const default_rest_ticks = 56
-
-// Reads seconds with at most one decimal place. A tenth of a second is one tick.
-fn read_rest(text: Str) -> RestTicks? {
-  (whole, after) = text.cut('.')
-  tenths = after else "0"
-  if tenths.size != 1 { return none }
-  seconds = try whole.parse_digits(10)
-  RestTicks.of(i128(seconds) * ticks_per_second + try tenths.parse_digits(10))
-}
 
 fn draw(given: [Entry], has_cards: Bool, rest_ticks: RestTicks) -> Text {
   words = given.map(entry => entry.word)

@@ -1,6 +1,5 @@
 import vectors { vec3 }
 import server/scenarios { CommandResult, read_file, run_command }
-import ./film { RestTicks }
 import ./player { Mark, Painted, Player }
 import ./reader
 import ./samples { Spellings, words_of }
@@ -121,15 +120,6 @@ test "there are cards with --cards, a meaning or a reading, and not otherwise" w
       == "gom: bear, mun: door, nal: day, dal: moon, bada: sea, budu: wharf, madang: courtyard, gongwon: park"
     expect cards_from("곰 문").is_empty() and cards_from("").is_empty()
   })
-}
-
-test "every rest from 1 to 60 seconds is read exactly, and none outside that" {
-  for tenths in 0..=1000 {
-    expected: Int? = if 10 <= tenths <= 600 { tenths } else { none }
-    expect read_rest("{tenths / 10}.{tenths % 10}") == expected
-    expect read_rest("{"0".repeat(30)}{tenths / 10}.{tenths % 10}") == expected
-    if tenths % 10 == 0 { expect read_rest("{tenths / 10}") == expected }
-  }
 }
 
 test "a bad rest is refused by name, even for a list, and nothing is written" with scenarios {

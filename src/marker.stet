@@ -1,8 +1,7 @@
 // The brass weight that stands on the resting word's card, and slides to the next.
 import markup
-import ./film { RestTicks }
 import ./keyframes { Keys, transformed }
-import ./routes { ease }
+import ./timing { RestTicks, ease }
 import ./view { Spot, number }
 
 // Where the marker stands on a card, and where it leaves that card's row for another.

@@ -4,6 +4,7 @@ import ./courtyard
 import ./entries { Entry }
 import ./player { Player, are_apart }
 import ./samples { Spellings, entries_of, usual_rest_ticks, with_cards, words_of }
+import ./film
 
 // How long the marker takes to move on where a word repeats.
 fn repeat_slide(rest_ticks: RestTicks) -> Int {

@@ -4,8 +4,8 @@ import math { tau }
 import vectors { vec3 }
 import ./courtyard { Courtyard, footprint }
 import ./film { Film }
-import ./routes { ease }
 import ./timber { Piece, Point }
+import ./timing { ease }
 
 pub data Stance {
   feet: Point,

@@ -1,9 +1,9 @@
 import ./building { Slot }
 import ./figure { Part }
-import ./film { RestTicks }
 import ./samples {
   Spellings, built, built_from, filmed, is_inside, usual_rest_ticks, words_of, yard_for,
 }
+import ./timing { RestTicks }
 
 fn check_no_jump(now: Stance, next: Stance) {
   expect (next.feet - now.feet).length() < 0.4 and (next.heading - now.heading).abs() < 45.0

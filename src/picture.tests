@@ -1,10 +1,10 @@
 import ./building { Slot }
 import ./figure { Part }
-import ./film { RestTicks }
 import ./people { Stance }
 import ./player { Mark, Player }
 import ./samples { Spellings, built, built_from, filmed, plot_count_of, words_of, yard_for }
 import ./timber { Piece, depth }
+import ./timing { RestTicks }
 import ./view { Spot, View, lamp }
 
 // Positions are written to a tenth of a pixel and angles to a tenth of a degree, and a point is

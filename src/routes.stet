@@ -1,11 +1,9 @@
-// The ways that pieces travel. A route has a pose for each tick, and the picture blends in a
-// straight line from one to the next.
+// The ways that pieces travel. A route has a pose for each tick.
 import math { pi }
 import vectors { vec3 }
 import ./solid { Solid }
 import ./timber { Piece, Point }
-
-pub const ticks_per_second = 10
+import ./timing { ease }
 
 // The poses of the pieces that travel together, at each tick.
 pub type Route = List<List<Piece>>
@@ -50,12 +48,6 @@ const headroom = 5.5
 // begin.
 const lane_ticks = 8
 const clear_ticks = 6
-
-// Goes from 0 to 1 during a span of ticks, starting and stopping gently.
-pub fn ease(tick: Int, start: Int, duration: Int) -> F64 {
-  t = (F64(tick - start) / F64(duration)).clamp(0.0, 1.0)
-  t * t * (3.0 - 2.0 * t)
-}
 
 fn whole_ticks(ticks: F64) -> Int { ticks.ceil().to_int() else panic("a distance is finite") }
 

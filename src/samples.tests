@@ -3,12 +3,13 @@ import vectors { vec3 }
 import ./building { Slot }
 import ./courtyard { Courtyard }
 import ./entries { Entry }
-import ./film { Film, RestTicks }
+import ./film { Film }
 import ./hangul { Syllable, Word }
 import ./people
 import ./picture
 import ./plan
 import ./timber { Piece, Point, depth }
+import ./timing { RestTicks }
 
 // Test inputs are kept to the size of real use: a few words of a few syllables.
 pub type Spelling = List<Syllable> where 1 <= it.size <= 3

@@ -140,6 +140,7 @@ No test opens a browser, or checks the colors, the trees or how the table looks.
 
 | Job | Modules |
 |-|-|
+| The command, and the steps from words to a picture | main, scene |
 | Words, readings and meanings | entries, romanization |
 | Words into wooden letters | hangul, timber, letters, building |
 | Which piece goes where | links, showpiece, berths, journeys, plan, courtyard |

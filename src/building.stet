@@ -143,7 +143,7 @@ pub fn plot_x(plot: Int, plot_count: Int) -> F64 {
 pub data Slot { piece: Piece, syllable: Int, letter: Int, role: Role, spelling: Syllable }
 
 // Builds the word on the middle plots of the row.
-pub fn slots_of(word: Word, plot_count: Int) -> List<Slot> {
+fn slots_of(word: Word, plot_count: Int) -> List<Slot> {
   require word.syllables.size <= plot_count
 
   first_plot = (plot_count - word.syllables.size) / 2
@@ -166,4 +166,15 @@ pub fn slots_of(word: Word, plot_count: Int) -> List<Slot> {
   }
 
   slots
+}
+
+// There's a plot for each syllable of the longest word.
+pub fn plot_count_for(words: [Word]) -> Int {
+  words.map(word => word.syllables.size).max() else panic("there are no words")
+}
+
+// Builds each of the words on the same row of plots.
+pub fn slots_of_each(words: [Word]) -> List<List<Slot>> {
+  plot_count = plot_count_for(words)
+  words.map(word => slots_of(word, plot_count))
 }

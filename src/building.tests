@@ -166,3 +166,8 @@ test "a word that can't be centered stands just left of the middle" {
   slots = slots_of(hangul.read_words("므")[0], 4)
   expect slots.first_where(slot => slot.piece.kind == :beam_11)?.piece.center.x == -12.0
 }
+
+test "there's a plot for each syllable of the longest word" {
+  expect plot_count_for(hangul.read_words("곰")) == 1
+  expect plot_count_for(hangul.read_words("바다 대한민국 곰")) == 4
+}

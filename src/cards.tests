@@ -1,6 +1,7 @@
 import ./entries { Meaning }
+import ./picture
 import ./player { PaperCard, Player, are_apart }
-import ./samples { Spelling, Spellings, entries_of, with_cards, words_of }
+import ./samples { Spelling, Spellings, entries_of, scene_of, words_of }
 
 // Where a spot would be on the table, as its x and z.
 fn on_table(spot: Spot) -> Place {
@@ -81,9 +82,9 @@ test "markup in a meaning is only lettering" {
 
 test "timber, people and shadows stay behind every card" (spellings: Spellings) {
   set_time_limit(120s)
-  given = words_of(spellings).map(word => Entry { word })
-  player = Player(with_cards(given))
-  check_cards(player, given)
+  scene = scene_of(words_of(spellings))
+  player = Player(picture.draw(scene, has_cards: true))
+  check_cards(player, scene.entries)
 
   back = on_table(player.cards()[0].corners[0]).y
   for tick in 0..=player.duration by 5 {

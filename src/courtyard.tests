@@ -1,9 +1,10 @@
-import ./samples { Spellings, built, built_from, words_of }
+import ./samples { Spellings, scene_from, words_of }
 import ./solid { Solid, world_axes }
 
 test "every spare piece has its own seat, inside the courtyard" (spellings: Spellings) {
-  planned = plan.for_words(built(words_of(spellings)))
-  yard = lay_out(planned, spellings.map(spelling => spelling.size).max() else 0)
+  words = words_of(spellings)
+  planned = plan.for_words(building.slots_of_each(words))
+  yard = lay_out(planned, building.plot_count_for(words))
   for piece, kind in planned.kinds {
     is_spare = planned.stages.any(stage => stage.places[piece] is none)
     expect yard.seats[piece]?.kind == if is_spare { kind } else { none }
@@ -19,7 +20,7 @@ test "every spare piece has its own seat, inside the courtyard" (spellings: Spel
 }
 
 test "a spare ring lies flat, and a spare beam lies level" {
-  seats = lay_out(plan.for_words(built_from("아 마")), 1).seats.filter_map(place => place)
+  seats = scene_from("아 마").yard.seats.filter_map(place => place)
   expect seats.any(place => place.kind.is_ring) and seats.any(place => not place.kind.is_ring)
   for place in seats {
     expect place.spin == 0.0 and place.tilt == if place.kind.is_ring { 90.0 } else { 0.0 }

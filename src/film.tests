@@ -1,9 +1,8 @@
 import vectors { vec3 }
-import ./building { Slot }
+import ./building { Slot, slots_of_each }
 import ./courtyard { street_depth }
-import ./samples {
-  Spellings, blended, built, built_from, filmed, is_inside, meet_on_the_way, words_of,
-}
+import ./hangul { Word }
+import ./samples { Spellings, blended, is_inside, meet_on_the_way, scene_from, scene_of, words_of }
 import ./timber { Kind, Point, depth }
 
 // Blending between ticks cuts the corner of a turn, by much less than this.
@@ -101,10 +100,10 @@ fn check_least_is_fetched(film: Film, words: [List<Slot>]) {
   }
 }
 
-fn check(words: [List<Slot>]) {
-  film = filmed(words)
-  check_rests(film, words)
-  check_least_is_fetched(film, words)
+fn check(words: [Word]) {
+  (film, slots) = (scene_of(words).film, slots_of_each(words))
+  check_rests(film, slots)
+  check_least_is_fetched(film, slots)
   check_continuity(film)
   check_nothing_collides(film)
 }
@@ -113,22 +112,24 @@ test "any words rest as Hangul, move without jumps or collisions, and close the 
   spellings: Spellings,
 ) {
   set_time_limit(120s)
-  check(built(words_of(spellings)))
+  check(words_of(spellings))
 }
 
 test "so do one word, repeats, trades of place and crowded syllables" {
-  check(built_from(each("곰", "곰 곰 문", "가나 나가", "응 쀍쀍 이", "꽃 쌀 많 읊", "곰문 문곰")))
+  check(
+    hangul.read_words(each("곰", "곰 곰 문", "가나 나가", "응 쀍쀍 이", "꽃 쌀 많 읊", "곰문 문곰"))
+  )
 }
 
 test "a beam that passes close to a ring doesn't cut its rim between two ticks" {
   (text, rest_ticks) =
     each(("화요일 안녕하세요", 56), ("맛있어요 시장", 56), ("맛있어요 시장", 20), ("가방 어제", 56))
 
-  check_nothing_collides(filmed(built_from(text), rest_ticks))
+  check_nothing_collides(scene_from(text, rest_ticks).film)
 }
 
 test "곰 turns over on the spot, and takes its time" {
-  film = filmed(built_from("곰 문"))
+  film = scene_from("곰 문").film
   expect film.tracks.size == 10
   expect film.tracks.all(track => track.all(piece => piece.center.z == 0.0))
   expect film.tracks.all(track => track[film.duration / 2].spin == track[0].spin - 180.0)
@@ -150,10 +151,10 @@ fn movement(film: Film) -> List<List<Piece>> {
 }
 
 test "a word rests once for each time that it's given, and the loop starts in the middle of a rest" {
-  expect pauses(filmed(built_from("나 다"), 56)) == [28, 56, 28]
-  expect pauses(filmed(built_from("곰 문"), 10)) == [5, 10, 5]
-  expect pauses(filmed(built_from("날 달 달"), 125)) == [62, 250, 63]
-  expect pauses(filmed(built_from("날 달 날"), 600)) == [300, 600, 900]
+  expect pauses(scene_from("나 다", 56).film) == [28, 56, 28]
+  expect pauses(scene_from("곰 문", 10).film) == [5, 10, 5]
+  expect pauses(scene_from("날 달 달", 125).film) == [62, 250, 63]
+  expect pauses(scene_from("날 달 날", 600).film) == [300, 600, 900]
 }
 
 test "any words rest for exactly the time asked, and move the same way whatever that is" (
@@ -161,25 +162,26 @@ test "any words rest for exactly the time asked, and move the same way whatever 
   rest_ticks: RestTicks,
 ) {
   set_time_limit(120s)
-  words = built(words_of(spellings))
-  var expected = (words + [words[0]]).chunks_by(word => word).map(run => run.size * rest_ticks)
+  words = words_of(spellings)
+  slots = slots_of_each(words)
+  var expected = (slots + [slots[0]]).chunks_by(word => word).map(run => run.size * rest_ticks)
   expected[0] -= rest_ticks.ceil_div(2)
   expected[expected.size - 1] -= rest_ticks / 2
 
-  film = filmed(words, rest_ticks)
+  film = scene_of(words, rest_ticks).film
   expect pauses(film) == expected
-  expect movement(film) == movement(filmed(words))
-  check_rests(film, words)
+  expect movement(film) == movement(scene_of(words).film)
+  check_rests(film, slots)
 }
 
 test "only the roof moves as ㄴ becomes ㄷ" {
-  film = filmed(built_from("나 다"))
+  film = scene_from("나 다").film
   moving = film.tracks.filter(track => track.any(piece => piece != track[0]))
   expect moving.map(track => track[film.duration / 2].center) == [vec3(-3.5, 12.5, 0.0)]
 }
 
 test "the marked beam can be followed from building to building, and never sits one out" {
-  film = filmed(built_from(each("곰 문 날 달 바다 부두 마당 공원", "이 쀍 응")))
+  film = scene_from(each("곰 문 날 달 바다 부두 마당 공원", "이 쀍 응")).film
   track = film.tracks[film.marked]
   expect track.all(piece => piece.kind == :beam_11 and piece.center.z < street_depth)
   expect track.any(piece => not piece.coincides(track[0]))

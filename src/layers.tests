@@ -1,10 +1,9 @@
 import random
 import vectors { vec3 }
-import ./building { Slot }
 import ./figure { Part }
-import ./samples { Spellings }
+import ./samples { Spellings, scene_from, scene_of, words_of }
+import ./scene { Scene }
 import ./timber { Piece, Point, depth }
-import ./people
 
 fn beam(x: F64, y: F64, z: F64, spin: F64 = 0.0) -> Sweep<Solid> {
   Sweep.still(Solid.of(Piece { kind: :beam_5, center: vec3(x, y, z), spin }))
@@ -42,11 +41,9 @@ fn nearest_touch(point: Point, beam: Solid, margin: F64) -> F64? {
 }
 
 test "all through a film, a beam that hides another is painted after it" {
-  film = samples.filmed(
-    samples.built_from(
-      each("곰 문 날 달 바다 부두 마당 공원", "꽃 쌀 많 읊", "사랑 한글 쀍", "연필 포도")
-    )
-  )
+  film = scene_from(
+    each("곰 문 날 달 바다 부두 마당 공원", "꽃 쌀 많 읊", "사랑 한글 쀍", "연필 포도")
+  ).film
   var mistakes = 0
   for tick in 0..film.duration {
     sweeps =
@@ -153,9 +150,8 @@ fn core_points(wood: Solid) -> List<Point> {
   })
 }
 
-fn check_order_of_wood_and_people(words: [List<Slot>]) {
-  film = samples.filmed(words)
-  crowd = people.populate(samples.yard_for(words), film)
+fn check_order_of_wood_and_people(scene: Scene) {
+  (film, crowd) = (scene.film, scene.people)
   solids = List.filled_by(film.duration + 1, tick => {
     film.tracks.map(track => Solid.of(track[tick]))
       + crowd.map(person => figure.space(person.stances[tick]))
@@ -188,9 +184,9 @@ test "in any film, wood is painted over the beams, rings and people that it hide
   spellings: Spellings,
 ) {
   set_time_limit(120s)
-  check_order_of_wood_and_people(samples.built(samples.words_of(spellings)))
+  check_order_of_wood_and_people(scene_of(words_of(spellings)))
 }
 
 test "so it is with ponds, and where a ring is one of three things that hide each other in turn" {
-  check_order_of_wood_and_people(samples.built_from(each("응 형 마", "평화 창문 여행 가을")))
+  check_order_of_wood_and_people(scene_from(each("응 형 마", "평화 창문 여행 가을")))
 }

@@ -1,4 +1,5 @@
-import ./samples { Spelling, built, built_from, words_of }
+import ./building { slots_of_each }
+import ./samples { Spelling, built_from, words_of }
 
 test "곰 turns over whole to stand as 문" {
   words = built_from(each("곰 문", "문 곰", "흰곰 대문"))
@@ -27,7 +28,7 @@ test "every piece that can be reused is, once, and assemblies keep their shape" 
   first: Spelling,
   second: Spelling,
 ) {
-  words = built(words_of([first, second]))
+  words = slots_of_each(words_of([first, second]))
   (from, to) = (words[0], words[1])
   assemblies = between(from, to)
   links = assemblies.flat_map(assembly => assembly.links)

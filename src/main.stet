@@ -2,14 +2,10 @@
 import cli
 import io
 import system
-import ./building
-import ./courtyard
-import ./entries { Entry }
-import ./film
+import ./entries
 import ./hangul
-import ./people
 import ./picture
-import ./plan
+import ./scene { Scene }
 import ./timing { RestTicks, default_rest_ticks, read_rest }
 
 // Writes a looping SVG in which a wooden model of each Korean word is rebuilt as the next.
@@ -28,17 +24,6 @@ const default_words: List<Text> = [
   "곰=bear", "문=door", "날=day", "달=moon", "바다=sea", "부두=wharf", "마당=courtyard",
   "공원=park",
 ]
-
-fn draw(given: [Entry], has_cards: Bool, rest_ticks: RestTicks) -> Text {
-  words = given.map(entry => entry.word)
-  plot_count = words.map(word => word.syllables.size).max() else panic("there are no words")
-  planned = plan.for_words(words.map(word => building.slots_of(word, plot_count)))
-  yard = courtyard.lay_out(planned, plot_count)
-  title = words.map(word => word.text).join(" → ")
-  filmed = film.choreograph(planned, yard.seats, rest_ticks)
-  carded = if has_cards { given } else { given[..0] }
-  picture.draw(title, filmed, people.populate(yard, filmed), yard, plot_count, carded)
-}
 
 fn report(exit_code: u8, message: Str) -> u8 {
   io.report(exit_code, "remodel: {system.unquoted_line(message)}")
@@ -78,7 +63,12 @@ fn main() -> u8 {
   // The default words' own meanings don't ask for cards.
   has_cards =
     options.cards or (not options.words.is_empty() and given.any(entry => entry.is_annotated()))
-  output = if options.list { entries.list(given) } else { draw(given, has_cards, rest_ticks) }
+  output = if options.list {
+    entries.list(given)
+  } else {
+    picture.draw(Scene(given, rest_ticks), has_cards)
+  }
+
   io.save_or_print(options.out?.path(), add => add(output)) catch e { return report(1, "{e}") }
   0
 }

@@ -1,10 +1,12 @@
 // The marker as a viewer sees it in the SVG.
 import vectors
+import ./building
 import ./courtyard
 import ./entries { Entry }
+import ./picture
 import ./player { Player, are_apart }
-import ./samples { Spellings, entries_of, usual_rest_ticks, with_cards, words_of }
-import ./film
+import ./samples { Spellings, entries_of, usual_rest_ticks, words_of }
+import ./scene { Scene }
 
 // How long the marker takes to move on where a word repeats.
 fn repeat_slide(rest_ticks: RestTicks) -> Int {
@@ -50,7 +52,8 @@ fn check_clear(player: Player) {
 }
 
 fn check(given: [Entry], rest_ticks: RestTicks) {
-  player = Player(with_cards(given, rest_ticks))
+  scene = Scene(given, rest_ticks)
+  player = Player(picture.draw(scene, has_cards: true))
   if given.size == 1 {
     expect player.duration == 0 and player.cards()[0].has(player.marker(0).0)
     return
@@ -61,8 +64,8 @@ fn check(given: [Entry], rest_ticks: RestTicks) {
   check_clear(player)
 
   // The film says when the timber is still, and what it spells then.
-  words = samples.built(given.map(entry => entry.word))
-  film.Film { tracks, rests, .. } = samples.filmed(words, rest_ticks)
+  words = building.slots_of_each(given.map(entry => entry.word))
+  (tracks, rests) = (scene.film.tracks, scene.film.rests)
   expect player.duration == tracks[0].size - 1
   for tick in 0..player.duration {
     (card, leaving) = (last_card[tick], rests.partition_point(rest => rest <= tick) - 1)

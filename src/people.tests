@@ -1,8 +1,6 @@
-import ./building { Slot }
 import ./figure { Part }
-import ./samples {
-  Spellings, built, built_from, filmed, is_inside, usual_rest_ticks, words_of, yard_for,
-}
+import ./samples { Spellings, is_inside, scene_from, scene_of, usual_rest_ticks, words_of }
+import ./scene { Scene }
 import ./timing { RestTicks }
 
 fn check_no_jump(now: Stance, next: Stance) {
@@ -10,9 +8,9 @@ fn check_no_jump(now: Stance, next: Stance) {
   expect (next.sitting - now.sitting).abs() < 0.25 and (next.bow - now.bow).abs() < 0.25
 }
 
-fn check(words: [List<Slot>], rest_ticks: RestTicks) {
-  (yard, loop_film) = (yard_for(words), filmed(words, rest_ticks))
-  for person in populate(yard, loop_film) {
+fn check(scene: Scene) {
+  (yard, loop_film) = (scene.yard, scene.film)
+  for person in scene.people {
     expect person.stances.size == loop_film.duration + 1
     expect person.stances[0] == person.stances[loop_film.duration]
     for tick in 0..loop_film.duration {
@@ -46,26 +44,24 @@ test "people are up before their seat goes, are never struck, and never jump" (
   rest_ticks: RestTicks,
 ) {
   set_time_limit(120s)
-  for ticks in [usual_rest_ticks, rest_ticks] { check(built(words_of(spellings)), ticks) }
+  for ticks in [usual_rest_ticks, rest_ticks] { check(scene_of(words_of(spellings), ticks)) }
 }
 
 test "that holds with no spares, with one, and with a crowd, however short the rest" {
-  check(built_from(each("곰 문", "나 다", "이 쀍쀍쀍 응응")), each(10, 27, 45, 46, 56, 600))
+  check(scene_from(each("곰 문", "나 다", "이 쀍쀍쀍 응응"), each(10, 27, 45, 46, 56, 600)))
 }
 
 test "at a short rest, someone still sits on a seat that's spare for several words" {
   (text, is_sat_on) = each(("나 다", false), ("나 누 다", true), ("나 나 나 다", true))
-  words = built_from(text)
-  stances = populate(yard_for(words), filmed(words, 20)).flat_map(person => person.stances)
+  stances = scene_from(text, 20).people.flat_map(person => person.stances)
   expect stances.any(stance => stance.sitting == 1.0) == is_sat_on
 }
 
 test "someone sits on the spare roof of ㄷ, bows as it goes, and comes back" {
-  words = built_from("나 다")
-  loop_film = filmed(words)
-  stances = populate(yard_for(words), loop_film)[0].stances
+  scene = scene_from("나 다")
+  stances = scene.people[0].stances
   expect stances.any(stance => stance.sitting == 1.0) and stances.any(stance => stance.bow == 1.0)
-  expect stances[loop_film.duration / 2].sitting == 0.0
+  expect stances[scene.film.duration / 2].sitting == 0.0
 }
 
 test "a seat is sat on if it stays for 4.6 seconds, and otherwise its person keeps standing aside" {

@@ -3,16 +3,13 @@ import markup
 import vectors { vec2 }
 import xxh
 import ./cards
-import ./courtyard { Courtyard }
 import ./drafting_table
-import ./entries { Entry }
 import ./figure
-import ./film { Film }
 import ./fixtures
 import ./keyframes { Keys }
 import ./layers { Bounds }
 import ./marker
-import ./people { Person }
+import ./scene { Scene }
 import ./solid { Solid, Sweep }
 import ./timber { Point }
 import ./view { camera, number }
@@ -21,15 +18,8 @@ import ./woodwork
 // Something that moves: how it's drawn, and the space that it fills at each tick.
 data Thing { drawing: Html, shadow: Html, solids: List<Solid> }
 
-// `carded` has an entry for each of the film's words, or none at all for a picture without cards.
-pub fn draw(
-  title: Str,
-  film: Film,
-  people: [Person],
-  yard: Courtyard,
-  plot_count: Int,
-  carded: [Entry] = [],
-) -> Text {
+pub fn draw(scene: Scene, has_cards: Bool) -> Text {
+  Scene { entries, plot_count, yard, film, people } = scene
   var things = List.filled_by(film.tracks.size, index => {
     track = film.tracks[index]
     keys = Keys.of(track)
@@ -51,8 +41,8 @@ pub fn draw(
 
   frame = frame_around(things, drafting_table.landmarks(yard) + fixtures.landmarks(plot_count))
   var foreground: Html = "", added_height = 0.0
-  if not carded.is_empty() {
-    spread = cards.lay_out(carded, frame, drafting_table.bare_from(yard))
+  if has_cards {
+    spread = cards.lay_out(entries, frame, drafting_table.bare_from(yard))
     spots = marker.track(film.rests, film.rest_ticks, spread.stations())
     foreground = "{spread.draw()}{marker.draw(spots, spread.pixel)}"
     added_height = max(spread.bottom() - frame.high.y, 0.0)
@@ -62,6 +52,7 @@ pub fn draw(
   var drawings = List<Html>()
   for index, thing in things { drawings.push("<g id='thing-{index}'>{thing.drawing}</g>\n") }
 
+  title = entries.map(entry => entry.word.text).join(" → ")
   page: Html = """
     <svg xmlns="http://www.w3.org/2000/svg" viewBox="{number(corner.x)} {number(corner.y)} {number(size.x)} {number(size.y)}">
     <title>{title}</title>

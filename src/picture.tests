@@ -1,10 +1,8 @@
-import ./building { Slot }
 import ./figure { Part }
 import ./people { Stance }
 import ./player { Mark, Player }
-import ./samples { Spellings, built, built_from, filmed, plot_count_of, words_of, yard_for }
+import ./samples { Spellings, scene_from, scene_of, words_of }
 import ./timber { Piece, depth }
-import ./timing { RestTicks }
 import ./view { Spot, View, lamp }
 
 // Positions are written to a tenth of a pixel and angles to a tenth of a degree, and a point is
@@ -95,11 +93,10 @@ fn check_painting_order(order: [Int], solids_at: fn(Int) -> List<Solid>, tick: I
   expect order == List.filled_by(from.size, index => index).sorted_by(index => found[index])
 }
 
-fn check(words: [List<Slot>], rest_ticks: RestTicks = samples.usual_rest_ticks) {
-  (yard, loop_film) = (yard_for(words), filmed(words, rest_ticks))
-  (tracks, crowd) = (loop_film.tracks, people.populate(yard, loop_film))
-  player = Player(draw("", loop_film, crowd, yard, plot_count_of(words)))
-  is_still = words.all(word => word == words[0])
+fn check(scene: Scene) {
+  (loop_film, tracks, crowd) = (scene.film, scene.film.tracks, scene.people)
+  player = Player(draw(scene, has_cards: false))
+  is_still = scene.entries.all(entry => entry == scene.entries[0])
   expect player.duration == if is_still { 0 } else { loop_film.duration }
 
   for tick in 0..loop_film.duration {
@@ -127,13 +124,13 @@ test "at every tick, the SVG shows each piece, person and shadow where the film 
   spellings: Spellings,
 ) {
   set_time_limit(120s)
-  check(built(words_of(spellings)))
+  check(scene_of(words_of(spellings)))
 }
 
 test "so it does for a still model, a turn, a bench, and slanting legs with ponds" {
-  check(built_from(each("곰", "가 가", "곰 문", "나 다", "산 형 차")))
+  check(scene_from(each("곰", "가 가", "곰 문", "나 다", "산 형 차")))
 }
 
 test "so it does at the shortest rest, an odd one and the longest" {
-  check(built_from(each("곰", "나 다 아")), each(10, 125, 600))
+  check(scene_from(each("곰", "나 다 아"), each(10, 125, 600)))
 }

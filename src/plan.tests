@@ -1,4 +1,5 @@
-import ./samples { Spellings, built, built_from, words_of }
+import ./building { slots_of_each }
+import ./samples { Spellings, built_from, words_of }
 
 fn check(words: [List<Slot>]) {
   plan = for_words(words)
@@ -40,7 +41,7 @@ fn check(words: [List<Slot>]) {
 }
 
 test "any words are built exactly, with the least new timber" (spellings: Spellings) {
-  check(built(words_of(spellings)))
+  check(slots_of_each(words_of(spellings)))
 }
 
 test "one word, repeated words and words of very different sizes" {

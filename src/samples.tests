@@ -1,13 +1,9 @@
 // Words and helpers for the other modules' tests.
 import vectors { vec3 }
 import ./building { Slot }
-import ./courtyard { Courtyard }
 import ./entries { Entry }
-import ./film { Film }
 import ./hangul { Syllable, Word }
-import ./people
-import ./picture
-import ./plan
+import ./scene { Scene }
 import ./timber { Piece, Point, depth }
 import ./timing { RestTicks }
 
@@ -26,33 +22,18 @@ pub fn text_of(syllable: Syllable) -> Text {
   "{Char.of(u32(0xAC00 + index)) else panic("a syllable is a character")}"
 }
 
-pub fn built(words: [Word]) -> List<List<Slot>> {
-  plot_count = words.map(word => word.syllables.size).max() else panic("there are no words")
-  words.map(word => building.slots_of(word, plot_count))
-}
-
-pub fn built_from(text: Str) -> List<List<Slot>> { built(hangul.read_words(text)) }
-
-pub fn plot_count_of(words: [List<Slot>]) -> Int {
-  words.map(word => word[word.size - 1].syllable + 1).max() else panic("there are no words")
-}
-
-pub fn yard_for(words: [List<Slot>]) -> Courtyard {
-  courtyard.lay_out(plan.for_words(words), plot_count_of(words))
-}
-
-pub fn filmed(words: [List<Slot>], rest_ticks: RestTicks = usual_rest_ticks) -> Film {
-  film.choreograph(plan.for_words(words), yard_for(words).seats, rest_ticks)
-}
+pub fn built_from(text: Str) -> List<List<Slot>> { building.slots_of_each(hangul.read_words(text)) }
 
 pub fn entries_of(arguments: [Str]) -> List<Entry> {
   arguments.flat_map(argument => entries.read_argument(argument))
 }
 
-pub fn with_cards(given: [Entry], rest_ticks: RestTicks = usual_rest_ticks) -> Text {
-  words = built(given.map(entry => entry.word))
-  (yard, loop_film) = (yard_for(words), filmed(words, rest_ticks))
-  picture.draw("", loop_film, people.populate(yard, loop_film), yard, plot_count_of(words), given)
+pub fn scene_of(words: [Word], rest_ticks: RestTicks = usual_rest_ticks) -> Scene {
+  Scene(words.map(word => Entry { word }), rest_ticks)
+}
+
+pub fn scene_from(text: Str, rest_ticks: RestTicks = usual_rest_ticks) -> Scene {
+  scene_of(hangul.read_words(text), rest_ticks)
 }
 
 // Whether a point is inside the wood, once that's grown by the margin. This doesn't use the planes

@@ -1,8 +1,9 @@
 // Rule 5 in NOTES.md, as a viewer sees it in the film.
 import unicode
+import ./building { slots_of_each }
 import ./film { Film }
 import ./hangul { Word }
-import ./samples { Spelling, built, filmed, words_of }
+import ./samples { Spelling, scene_of, words_of }
 import ./timber { Piece, rounding }
 
 type Change = repeat | swing(syllable: Int) | roof | turn_over(syllable: Int) | other
@@ -87,8 +88,8 @@ fn changes_of(words: [Word]) -> List<Change> {
 
 // Returns the numbers of the changes that aren't shown as the brief describes them.
 fn disturbed(words: [Word]) -> List<Int> {
-  (slots, changes) = (built(words), changes_of(words))
-  loop_film = filmed(slots)
+  (slots, changes) = (slots_of_each(words), changes_of(words))
+  loop_film = scene_of(words).film
   List.filled_by(words.size, at => at).filter(at => {
     (from, to) = (slots[at], slots[(at + 1) % words.size])
     expect is_between(from, to) == (changes[at] != :other)
@@ -97,11 +98,11 @@ fn disturbed(words: [Word]) -> List<Int> {
 }
 
 fn vowel_swings(words: [Word], word: Int, syllable: Int) -> Bool {
-  slots = built(words)
+  slots = slots_of_each(words)
   [from, to] = slots[word..=word + 1].map(
     all => all.filter(slot => slot.syllable == syllable and slot.role == :vowel)
   ) else panic("there are two words")
-  turns_into(followed(moves_of(filmed(slots), word), from), -90.0, to)
+  turns_into(followed(moves_of(scene_of(words).film, word), from), -90.0, to)
 }
 
 // Most steps rewrite a syllable of the last word, so that showpieces are common and sometimes

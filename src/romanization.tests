@@ -52,6 +52,11 @@ test "nothing else changes" {
     == "hakgyo mukho beotkkot dak yeodeol radio huimang nara"
 }
 
+test "less common finals follow the same rules, inside a word and at its end" {
+  expect said("밖에 넋이 앉아 굳이 훑이다 닳도록 않는 읊다 삶 값 부엌 칡과 삵과")
+    == "bakke neoksi anja guji hulchida daltorok anneun eupda sam gap bueok chikgwa sakgwa"
+}
+
 // The model follows the tickets' words. It works on written letters, and not on hangul's tables.
 const model_initials =
   "ㄱg ㄲkk ㄴn ㄷd ㄸtt ㄹr ㅁm ㅂb ㅃpp ㅅs ㅆss ㅇ ㅈj ㅉjj ㅊch ㅋk ㅌt ㅍp ㅎh"

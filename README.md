@@ -145,5 +145,5 @@ No test opens a browser, or checks the colors, the trees or how the table looks.
 | Words into wooden letters | hangul, timber, letters, building |
 | Which piece goes where | links, showpiece, berths, journeys, plan, courtyard |
 | How and when it gets there | timing, solid, collision, routes, traffic, moves, film, people |
-| The SVG | view, outline, layers, keyframes, woodwork, figure, fixtures, drafting_table, cards, marker, picture |
+| The SVG | view, outline, layers, keyframes, woodwork, figure, fixtures, drafting_table, cards, marker, ids, picture |
 | Steps for the proofs of berths, journeys and plan | lemmas/ |

@@ -4,6 +4,7 @@ import markup
 import unicode
 import vectors { Vec2, vec2, vec3 }
 import ./entries { Entry }
+import ./ids
 import ./layers { Bounds }
 import ./marker { Station }
 import ./solid { world_axes }
@@ -137,7 +138,7 @@ pub fn Spread.bottom(self) -> F64 {
 pub fn Spread.draw(self) -> Html {
   cards = List.filled_by(@cards.size, card => @draw_card(card))
   """
-    <g id="cards" font-family="DejaVu Sans Mono, Menlo, Consolas, monospace" text-anchor="middle">
+    <g id="{ids.prefix}cards" font-family="DejaVu Sans Mono, Menlo, Consolas, monospace" text-anchor="middle">
     {cards}</g>
 
     """

@@ -4,6 +4,7 @@ import markup
 import vectors { vec3 }
 import ./building { plot_width, plot_x }
 import ./courtyard { Courtyard, footprint, street_depth }
+import ./ids
 import ./solid { world_axes }
 import ./timber { Piece, Point }
 import ./view { camera, number }
@@ -33,7 +34,7 @@ pub fn landmarks(yard: Courtyard) -> List<Point> {
 
 pub fn definitions() -> Html {
   """
-    <pattern id="boards" width="90" height="26" patternUnits="userSpaceOnUse">
+    <pattern id="{ids.prefix}boards" width="90" height="26" patternUnits="userSpaceOnUse">
     <rect width="90" height="26" fill="#8b6746"/><rect width="90" height="13" fill="#846041"/>
     <path d="M0 2Q22 4 45 2T90 2M0 5.5Q22 4 45 5.5T90 5.5M0 10Q22 11 45 10T90 10M0 16Q22 14 45 16T90 16M0 19Q22 18 45 19T90 19M0 23Q22 25 45 23T90 23" fill="none" stroke="#6f4e33" stroke-width=".25" opacity=".55"/>
     </pattern>
@@ -51,7 +52,7 @@ pub fn draw(yard: Courtyard, plot_count: Int, added_height: F64) -> Html {
   extent = 4.0 * (width + length) + added_height / camera.down.z
   """
     <g transform="{camera.plane(vec3(0.0, 0.0, 0.0), world_axes[0], world_axes[2])}">
-    <rect x="{-extent}" y="{-extent}" width="{2.0 * extent}" height="{2.0 * extent}" fill="url(#boards)"/>
+    <rect x="{-extent}" y="{-extent}" width="{2.0 * extent}" height="{2.0 * extent}" fill="url(#{ids.prefix}boards)"/>
     <path d="{box(sheet.left + 0.2, sheet.back, width, length + 0.3)}" fill="#3a2816" opacity=".45"/>
     <path d="{box(sheet.left, sheet.back, width, length)}" fill="#3f6488"/>
     {site_plan(sheet, yard, plot_count)}{tools(sheet)}</g>

@@ -3,6 +3,7 @@ import markup
 import vectors { vec3 }
 import ./building { ground_floor_height, plot_width, plot_x }
 import ./courtyard { Courtyard, seat_height, water_level }
+import ./ids
 import ./solid { world_axes }
 import ./timber { Piece, Point, depth }
 import ./view { camera, lamp, number }
@@ -79,7 +80,7 @@ fn tree(root: Point) -> Html {
     )) => "M{camera.at(root)} {camera.at(root + vec3(0.0, 3.6, 0.0))} {camera.at(root + offset)}"
   )
   crown: List<Html> = tufts.map(((offset, radius)) => {
-    "<circle transform='translate({camera.at(root + offset)})' r='{radius}' fill='url(#tuft)'/>"
+    "<circle transform='translate({camera.at(root + offset)})' r='{radius}' fill='url(#{ids.prefix}tuft)'/>"
   })
 
   "<path d='{branches.join("")}' fill='none' stroke='#d9c8a6' stroke-width='2.4' stroke-linecap='round'/>{crown}\n"
@@ -101,7 +102,7 @@ fn tree_roots(plot_count: Int) -> List<Point> {
 
 pub fn definitions() -> Html {
   """
-    <radialGradient id="tuft" cx=".35" cy=".3" r=".8"><stop stop-color="#c9d9b4"/><stop offset="1" stop-color="#7f9d83"/></radialGradient>
+    <radialGradient id="{ids.prefix}tuft" cx=".35" cy=".3" r=".8"><stop stop-color="#c9d9b4"/><stop offset="1" stop-color="#7f9d83"/></radialGradient>
 
     """
 }

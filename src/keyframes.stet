@@ -64,13 +64,12 @@ pub fn transformed(kind: Transform, amounts: Keys<Text>, content: Html) -> Html 
   "<g transform='{kind.name}({amounts.first()})'>{motion}{content}</g>"
 }
 
-// Shows the thing with this number during the ticks that begin with a true value.
-pub fn showing(thing: Int, is_shown: Keys<Bool>) -> Html {
-  displays: Keys<Text> = is_shown.map(shown => if shown { "inline" } else { "none" })
-  switching = animation("animate attributeName='display' calcMode='discrete'", displays)
-  if is_shown.first() {
-    "<use href='#thing-{thing}' display='inline'>{switching}</use>\n"
-  } else {
-    "<use href='#thing-{thing}' display='none'>{switching}</use>\n"
-  }
+// Goes inside an element, and displays it during the ticks that begin with a true value.
+pub fn show_when(is_shown: Keys<Bool>) -> Html {
+  displays: Keys<Text> = is_shown.map(shown => display(shown))
+  animation("animate attributeName='display' calcMode='discrete'", displays)
+}
+
+pub fn display(is_shown: Bool) -> Literal {
+  if is_shown { "inline" } else { "none" }
 }

@@ -1,5 +1,6 @@
 // The brass weight that stands on the resting word's card, and slides to the next.
 import markup
+import ./ids
 import ./keyframes { Keys, transformed }
 import ./timing { RestTicks, ease }
 import ./view { Spot, number }
@@ -110,11 +111,11 @@ fn along(corners: [Spot], tick: Int, duration: Int) -> Spot {
 pub fn draw(spots: [Spot], pixel: F64) -> Html {
   scale = number(pixel, 4)
   weight: Html = """
-    <g transform="matrix({scale} 0 0 {scale} 0 0)" stroke="#5e4410" stroke-width=".7"><ellipse cx="5" cy="-1" rx="16" ry="7" fill="#3a2816" stroke="none" opacity=".3"/><path d="M-13 0C-13 8 13 8 13 0L13 -14 -13 -14Z" fill="url(#brass)"/><ellipse cy="-14" rx="13" ry="6" fill="#f0d079"/><path d="M-3 -14C-3 -12 3 -12 3 -14L2 -22 -2 -22Z" fill="url(#brass)"/><ellipse cy="-24" rx="6" ry="5.5" fill="url(#brass)"/></g>
+    <g transform="matrix({scale} 0 0 {scale} 0 0)" stroke="#5e4410" stroke-width=".7"><ellipse cx="5" cy="-1" rx="16" ry="7" fill="#3a2816" stroke="none" opacity=".3"/><path d="M-13 0C-13 8 13 8 13 0L13 -14 -13 -14Z" fill="url(#{ids.prefix}brass)"/><ellipse cy="-14" rx="13" ry="6" fill="#f0d079"/><path d="M-3 -14C-3 -12 3 -12 3 -14L2 -22 -2 -22Z" fill="url(#{ids.prefix}brass)"/><ellipse cy="-24" rx="6" ry="5.5" fill="url(#{ids.prefix}brass)"/></g>
     """
   """
-    <linearGradient id="brass"><stop stop-color="#c2952e"/><stop offset=".3" stop-color="#fbe9a6"/><stop offset=".6" stop-color="#c99a2f"/><stop offset="1" stop-color="#7d5a14"/></linearGradient>
-    <g id="marker">{transformed(:translate, Keys.of(spots.map(spot => "{number(spot.x)} {number(spot.y)}")), weight)}</g>
+    <linearGradient id="{ids.prefix}brass"><stop stop-color="#c2952e"/><stop offset=".3" stop-color="#fbe9a6"/><stop offset=".6" stop-color="#c99a2f"/><stop offset="1" stop-color="#7d5a14"/></linearGradient>
+    <g id="{ids.prefix}marker">{transformed(:translate, Keys.of(spots.map(spot => "{number(spot.x)} {number(spot.y)}")), weight)}</g>
 
     """
 }

@@ -1,11 +1,11 @@
 // Puts the whole SVG together.
 import markup
 import vectors { vec2 }
-import xxh
 import ./cards
 import ./drafting_table
 import ./figure
 import ./fixtures
+import ./ids
 import ./keyframes { Keys }
 import ./layers { Bounds }
 import ./marker
@@ -50,32 +50,31 @@ pub fn draw(scene: Scene, has_cards: Bool) -> Text {
 
   (corner, size) = (frame.low, frame.high - frame.low + vec2(0.0, added_height))
   var drawings = List<Html>()
-  for index, thing in things { drawings.push("<g id='thing-{index}'>{thing.drawing}</g>\n") }
+  for index, thing in things { drawings.push(definition_of(index, thing)) }
 
   title = entries.map(entry => entry.word.text).join(" → ")
   page: Html = """
     <svg xmlns="http://www.w3.org/2000/svg" viewBox="{number(corner.x)} {number(corner.y)} {number(size.x)} {number(size.y)}">
     <title>{title}</title>
     <defs>
-    <filter id="soft"><feGaussianBlur stdDeviation="2.6"/></filter>
+    <filter id="{ids.prefix}soft"><feGaussianBlur stdDeviation="2.6"/></filter>
     {drafting_table.definitions()}{fixtures.definitions()}{woodwork.definitions()}{drawings}</defs>
     {drafting_table.draw(yard, plot_count, added_height)}
-    <g color="#0b1a2c" fill="currentColor" opacity=".36" filter="url(#soft)">{fixtures.shadows(plot_count)}{things.map(thing => thing.shadow)}</g>
+    <g color="#0b1a2c" fill="currentColor" opacity=".36" filter="url(#{ids.prefix}soft)">{fixtures.shadows(plot_count)}{things.map(thing => thing.shadow)}</g>
     {fixtures.draw(yard, plot_count)}
     {stack(things, film.duration)}{foreground}</svg>
     """
-  with_own_ids(page.xml() + "\n")
+  ids.fill_in(page.xml() + "\n")
 }
 
-// What comes just before an id, or a link to one. No word, reading or meaning can have an `=`.
-const before_ids = [` id="`, ` id='`, ` href="#`, ` href='#`, `="url(#`, `='url(#`]
+// Only these two functions know what a thing's id is.
+fn definition_of(index: Int, thing: Thing) -> Html {
+  "<g id='{ids.prefix}thing-{index}'>{thing.drawing}</g>\n"
+}
 
-// On a web page, a link finds the first element with its id, in whichever picture that is. So each
-// id begins with a hash of the whole picture, and only an exact copy has the same ones.
-fn with_own_ids(take svg: Text) -> Text {
-  prefix = "p{xxh.xxh64(svg).hex(16)}-"
-  for before in before_ids { svg = svg.replace(before, before + prefix) }
-  svg
+fn use_of(index: Int, is_shown: Keys<Bool>) -> Html {
+  (at_first, switching) = (keyframes.display(is_shown.first()), keyframes.show_when(is_shown))
+  "<use href='#{ids.prefix}thing-{index}' display='{at_first}'>{switching}</use>\n"
 }
 
 // Takes in the landmarks, and everything that moves wherever it goes.
@@ -108,7 +107,7 @@ fn stack(things: [Thing], duration: Int) -> List<Html> {
   for index in 0..things.size {
     history = Keys.of(by_tick.map(tick_layers => tick_layers[index]))
     for layer in Set.of(history.keys.map(key => key.value)) {
-      entries.push((layer, keyframes.showing(index, history.map(current => current == layer))))
+      entries.push((layer, use_of(index, history.map(current => current == layer))))
     }
   }
 

@@ -2,6 +2,7 @@
 import markup
 import vectors { vec3 }
 import ./courtyard { water_level }
+import ./ids
 import ./keyframes { Keys, recolor, reshape, transformed }
 import ./outline { outline }
 import ./solid { Solid, world_axes }
@@ -12,8 +13,8 @@ import ./view { camera, lamp, number }
 pub fn definitions() -> Html {
   fronts = Kind.all.filter(kind => not kind.is_ring).map(beam_front)
   """
-    <linearGradient id="outer-wall"><stop stop-color="#dfbd86"/><stop offset="1" stop-color="#a07944"/></linearGradient>
-    <linearGradient id="inner-wall"><stop stop-color="#96703f"/><stop offset="1" stop-color="#d6b27a"/></linearGradient>
+    <linearGradient id="{ids.prefix}outer-wall"><stop stop-color="#dfbd86"/><stop offset="1" stop-color="#a07944"/></linearGradient>
+    <linearGradient id="{ids.prefix}inner-wall"><stop stop-color="#96703f"/><stop offset="1" stop-color="#d6b27a"/></linearGradient>
     {fronts}
     """
 }
@@ -23,7 +24,7 @@ fn beam_front(kind: Kind) -> Html {
   half = kind.length / 2.0
   grain = "M{-half} -.27Q{number(-half / 3.0)} -.08 {number(half * 0.6)} -.3M{-half} .04L{number(-half * 0.2)} 0"
   """
-    <g id="front-{Int(kind)}" stroke-width=".06"><rect x="{-half}" y="-.5" width="{kind.length}" height="1" fill="#f8e7c0"/><g fill="none" stroke="#dfc492" stroke-width=".045"><path d="{grain}"/><path d="{grain}" transform="rotate(180)"/></g></g>
+    <g id="{ids.prefix}front-{Int(kind)}" stroke-width=".06"><rect x="{-half}" y="-.5" width="{kind.length}" height="1" fill="#f8e7c0"/><g fill="none" stroke="#dfc492" stroke-width=".045"><path d="{grain}"/><path d="{grain}" transform="rotate(180)"/></g></g>
 
     """
 }
@@ -67,7 +68,7 @@ fn beam(turns: Keys<Piece>, is_marked: Bool) -> Html {
   // Beams only turn in the plane of the letters, so the front can turn as a flat drawing.
   plane = camera.plane(world_axes[2] * (depth / 2.0), world_axes[0], world_axes[1])
   mark: Html = if is_marked { "<circle r='.36' fill='#d23f26' stroke='none'/>" } else { "" }
-  front: Html = "<use href='#front-{Int(turns.first().kind)}'/>{mark}"
+  front: Html = "<use href='#{ids.prefix}front-{Int(turns.first().kind)}'/>{mark}"
   "{walls}<g transform='{plane}'>{transformed(:rotate, turns.map(piece => number(piece.spin)), front)}</g>"
 }
 
@@ -82,8 +83,8 @@ fn ring(track: Keys<Piece>) -> Html {
     (shapes.map(shape => shape.walls[0].path), shapes.map(shape => shape.walls[1].path))
   front = shapes.map(shape => shape.front)
   """
-    <path fill="url(#inner-wall)" d="{inner.first()}">{reshape(inner)}</path>
-    <path fill="url(#outer-wall)" d="{outer.first()}">{reshape(outer)}</path>
+    <path fill="url(#{ids.prefix}inner-wall)" d="{inner.first()}">{reshape(inner)}</path>
+    <path fill="url(#{ids.prefix}outer-wall)" d="{outer.first()}">{reshape(outer)}</path>
     <path fill="#f8e7c0" d="{front.first()}">{reshape(front)}</path>
     """
 }

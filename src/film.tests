@@ -1,56 +1,50 @@
 import vectors { vec3 }
 import ./building { Slot, slots_of_each }
+import ./collision_model { blended, edge_points, is_inside, meet_on_the_way }
 import ./courtyard { street_depth }
 import ./hangul { Word }
-import ./samples { Spellings, blended, is_inside, meet_on_the_way, scene_from, scene_of, words_of }
-import ./timber { Kind, Point, depth }
+import ./samples { Spellings, scene_from, scene_of, words_of }
+import ./timber { Kind }
 
 // Blending between ticks cuts the corner of a turn, by much less than this.
 const slack = 0.05
 
-// Points all along a piece's edges.
-fn edge_points(piece: Piece) -> List<Point> {
-  axes = piece.axes()
-  half = piece.kind.length / 2.0
-  var points = List<Point>()
-  for step in 0..=16 {
-    (along, angle) = (F64(step - 8) / 8.0 * half, F64(step * 22).to_radians())
-    for side in [-0.5, 0.5] {
-      in_face = if piece.kind.is_ring {
-        (axes[0] * angle.cos() + axes[1] * angle.sin()) * half
-      } else {
-        axes[0] * along + axes[1] * side * 0.8
-      }
-
-      points.push(piece.center + in_face + axes[2] * (side * depth * 0.8))
-      points.push(piece.center + in_face - axes[2] * (side * depth * 0.8))
-    }
-  }
-
-  points
-}
-
+// Checks each piece that moves against the table and the pieces near it, in two ways.
 fn check_nothing_collides(film: Film) {
   for tick in 0..film.duration {
-    pieces = film.tracks.map(track => blended(track[tick], track[tick + 1], 0.5))
-    for number, piece in pieces {
-      if film.tracks[number][tick] == film.tracks[number][tick + 1] { continue }
-      points = edge_points(piece)
-      expect points.all(point => point.y > -slack)
-      for other_number, other in pieces {
-        reach = (piece.kind.length + other.kind.length) / 2.0 + 1.0
-        if other_number == number or (other.center - piece.center).length() > reach { continue }
-        axes = other.axes()
-        expect not points.any(point => is_inside(point, other, axes, margin: -slack))
-        (track, other_track) = (film.tracks[number], film.tracks[other_number])
-        expect not meet_on_the_way(
-          (track[tick], track[tick + 1]),
-          (other_track[tick], other_track[tick + 1]),
-          slack,
-        )
-      }
+    ends = film.tracks.map(track => (track[tick], track[tick + 1]))
+    halfway = ends.map(((from, to)) => blended(from, to, 0.5))
+    for number, piece in halfway {
+      if ends[number].0 == ends[number].1 { continue }
+      near = List
+        .filled_by(halfway.size, other => other)
+        .filter(other => { other != number and are_near(piece, halfway[other]) })
+
+      check_edges(piece, near.map(other => halfway[other]))
+      check_whole_way(ends[number], near.map(other => ends[other]))
     }
   }
+}
+
+fn are_near(a: Piece, b: Piece) -> Bool {
+  (a.center - b.center).length() <= (a.kind.length + b.kind.length) / 2.0 + 1.0
+}
+
+// Tries set points along the piece's edges, at one moment. Only this check covers the table, and it
+// has no search that could stop short.
+fn check_edges(piece: Piece, others: [Piece]) {
+  points = edge_points(piece)
+  expect points.all(point => point.y > -slack)
+  for other in others {
+    axes = other.axes()
+    expect not points.any(point => is_inside(point, other, axes, margin: -slack))
+  }
+}
+
+// Searches for a point that's inside both pieces, all through the tick. Only this check finds a
+// collision that's brief, or that falls between the set points.
+fn check_whole_way(ends: (Piece, Piece), others: [(Piece, Piece)]) {
+  for other in others { expect not meet_on_the_way(ends, other, slack) }
 }
 
 // Each time that nothing moves, what stands behind the street is the next word.

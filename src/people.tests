@@ -1,5 +1,6 @@
+import ./collision_model { is_inside }
 import ./figure { Part }
-import ./samples { Spellings, is_inside, scene_from, scene_of, usual_rest_ticks, words_of }
+import ./samples { Spellings, scene_from, scene_of, usual_rest_ticks, words_of }
 import ./scene { Scene }
 import ./timing { RestTicks }
 

@@ -1,6 +1,6 @@
 import random
 import vectors { vec3 }
-import ./samples { meet_on_the_way }
+import ./collision_model { meet_on_the_way }
 import ./timber { Kind }
 
 fn beam(x: F64, y: F64) -> Piece { Piece { kind: :beam_3, center: vec3(x, y, 0.0) } }

@@ -1,5 +1,6 @@
 import ./hangul
 import ./reader
+import ./samples { every_syllable, text_of }
 import ./solid { Solid, Sweep, world_axes }
 import ./timber { Point, rounding }
 
@@ -93,16 +94,6 @@ fn gap(first: Letter, second: Letter, axis: Point) -> F64 {
   least(second.pieces, axis) + least(first.pieces, -axis)
 }
 
-fn every_syllable() -> List<Syllable> {
-  var all = List<Syllable>()
-  for code in 0xAC00..=0xD7A3 {
-    char = Char.of(u32(code)) else panic("a syllable is a character")
-    all.push(Syllable.of(char) else panic("{char} was refused"))
-  }
-
-  all
-}
-
 test "in every syllable, the letters stand apart in reading order, inside the plot" {
   (right, up) = (world_axes[0], world_axes[1])
   for syllable in every_syllable() {
@@ -124,8 +115,7 @@ test "in every syllable, the letters stand apart in reading order, inside the pl
 }
 
 test "every syllable's building reads as that very character" {
-  for code in 0xAC00..=0xD7A3 {
-    text = "{Char.of(u32(code)) else panic("a syllable is a character")}"
+  for text in every_syllable().map(text_of) {
     expect reader.read_syllable(letters_of(text).flat_map(letter => letter.pieces)) == text
   }
 }

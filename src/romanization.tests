@@ -1,4 +1,4 @@
-import ./samples { Spelling, text_of }
+import ./samples { Spelling, every_syllable, syllables_from, text_of }
 
 fn said(text: Str) -> Text {
   hangul.read_words(text).map(word => reading_of(word.syllables)).join(" ")
@@ -135,13 +135,6 @@ test "every final meets every initial and vowel as the ticket says" {
   }
 }
 
-fn syllables_from(first: Char, last: Char) -> List<Syllable> {
-  List.filled_by(Int(last) - Int(first) + 1, at => {
-    Syllable.of(Char.of(u32(Int(first) + at)) else panic("not a character"))
-      else panic("not a syllable")
-  })
-}
-
 // These rules go by whole syllables, so 혀 isn't like 현, and 닭 isn't like 맑.
 test "so does every final before every syllable that begins with ㅇ or ㅎ" {
   set_time_limit(120s)
@@ -155,7 +148,7 @@ test "so does every final before every syllable that begins with ㅇ or ㅎ" {
 test "so does every syllable before ㄱ, ㄲ and 히" {
   set_time_limit(120s)
   for next in hangul.read_words("고꼬히")[0].syllables {
-    for previous in syllables_from('가', '힣') {
+    for previous in every_syllable() {
       expect reading_of([previous, next]) == model([previous, next])
     }
   }

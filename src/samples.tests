@@ -11,6 +11,19 @@ pub type Spellings = List<Spelling> where 1 <= it.size <= 4
 
 pub const usual_rest_ticks = 56
 
+pub fn syllable_of(char: Char) -> Syllable {
+  Syllable.of(char) else panic("{char} isn't a syllable")
+}
+
+// In Unicode's order, including both ends.
+pub fn syllables_from(first: Char, last: Char) -> List<Syllable> {
+  List.filled_by(Int(last) - Int(first) + 1, at => {
+    syllable_of(Char.of(u32(Int(first) + at)) else panic("a syllable is a character"))
+  })
+}
+
+pub fn every_syllable() -> List<Syllable> { syllables_from('가', '힣') }
+
 pub fn words_of(spellings: Spellings) -> List<Word> {
   spellings.map(syllables => Word { text: syllables.map(text_of).join(""), syllables })
 }

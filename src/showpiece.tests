@@ -3,7 +3,7 @@ import unicode
 import ./building { slots_of_each }
 import ./film { Film }
 import ./hangul { Word }
-import ./samples { Spelling, scene_of, words_of }
+import ./samples { Spelling, every_syllable, scene_of, syllable_of, words_of }
 import ./timber { Piece, rounding }
 
 type Change = repeat | swing(syllable: Int) | roof | turn_over(syllable: Int) | other
@@ -148,8 +148,6 @@ fn words_from(first: Spelling, steps: Steps) -> List<Word> {
   spellings.flat_map(spelling => words_of([spelling]))
 }
 
-fn syllable_of(char: Char) -> Syllable { Syllable.of(char) else panic("{char} isn't a syllable") }
-
 test "in any list, a showpiece is shown whole unless two swings share its run" (
   first: Spelling,
   steps: Steps,
@@ -166,8 +164,7 @@ test "lists that once broke up a swing, or took ㄷ's roof from ㄹ" {
 test "every syllable with ㅏ swings, and every one with a lone ㄴ only gains a roof" {
   set_time_limit(120s)
   var pairs = List<(Syllable, Syllable)>()
-  for code in 0xAC00..=0xD7A3 {
-    from = syllable_of(Char.of(u32(code)) else panic("a syllable is a character"))
+  for from in every_syllable() {
     if from.vowel_index == 0 { pairs.push((from, Syllable { ..from, vowel_index: 13 })) }
     if from.initial_index == 2 { pairs.push((from, Syllable { ..from, initial_index: 3 })) }
     if from.final_index == 4 { pairs.push((from, Syllable { ..from, final_index: 7 })) }

@@ -129,7 +129,7 @@ of every piece's position at each tenth of a second, and from the film it writes
 - The SVG is well-formed XML, each piece is shown exactly once at all times, and every animation ends
   as it began.
 
-**Only tested,** on the built program (test/cards.py)
+**Only tested,** on the built program (test/cards.py and test/digests.py)
 - Every character up to U+FFFD that a meaning may have comes back from an XML parser as typed.
 - Apart from the prefix of their ids, four lists without cards and three with them make the same bytes
   as earlier versions did. Each makes exactly the same file with `--rest 5.6`.

@@ -1,27 +1,11 @@
 #!/usr/bin/env python3
-"""Gives the built program's cards to a real XML parser, and checks that older pictures are as they were."""
-import hashlib
+"""Gives the built program's cards to a real XML parser, and checks that meanings come back as typed."""
 import os
 import re
 import subprocess
 import xml.etree.ElementTree as ET
 
 SVG = "{http://www.w3.org/2000/svg}"
-
-# The start of the SHA-256 of each picture, from the program as it was before it had cards. Ids had no prefix then.
-BEFORE_CARDS = {
-    "": "a749a7d886f1eac4cb4cb9aa27c6dafc",
-    "곰": "82928658692307aae8b0a337729ba02f",
-    "눈 눈": "d16f3036e02426371084ad3c4abccf1f",
-    "쀍 이 안녕하세요": "50bbdabd01b81ebd92a5f0cd416a129a",
-}
-
-# The same for pictures with cards, from before it had --rest.
-BEFORE_REST = {
-    "--cards": "e558acc4ef18443abc8f7b270b21f16a",
-    "곰=bear": "2800949aee670bbe37753548c3a916cd",
-    "눈=eye 눈=snow 비=rain 눈=bud": "d3796041ea3944bef7d81f2e8f15285d",
-}
 
 
 def run(arguments):
@@ -48,12 +32,6 @@ def check_shown_as_typed(meanings):
     assert [[line.text for line in card.iter(SVG + "text")] for card in cards] == [["gom", text] for text in meanings]
     check_table_fills_picture(root)
 
-
-for words, digest in (BEFORE_CARDS | BEFORE_REST).items():
-    svg = run(words.split()).stdout
-    assert run(["--rest", "5.6", *words.split()]).stdout == svg, words
-    prefix = re.search(rb'id="(\w+-)soft"', svg)[1]
-    assert hashlib.sha256(svg.replace(prefix, b"")).hexdigest().startswith(digest), words
 
 check_shown_as_typed(["</text></svg>", "&amp; &#0; ]]> <!--", "'a'  \"b\" \\ {c};", "a\u00a0\u2028b", "Ba\u0308r", "\u202eדוב"])
 

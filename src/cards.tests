@@ -51,7 +51,7 @@ test "any cards lie apart and in order, each with its lettering inside and legib
   check_cards(alone(given, each(560.0, 1700.0)), given)
 }
 
-test "so do the widest and the tallest, however many there are" {
+test "the widest and tallest cards lie apart and hold their lettering, however many there are" {
   argument = each(
     "아",
     "곰/{"W".repeat(40)}",

@@ -4,7 +4,7 @@ import unicode
 import ./hangul { Word }
 import ./romanization
 
-// The limits come from the ticket. An SVG file has no way to hold U+FFFE or U+FFFF.
+// What a card says that its word means. An SVG file has no way to hold U+FFFE or U+FFFF.
 pub type Meaning = Text
   where 1 <= it.char_count() <= 24,
     it.chars.all(

@@ -58,6 +58,6 @@ test "a meaning or a reading has to touch its word" {
   expect read_argument(each("/gom", "곰 /gom", "/gom=bear")) fails BadEntry.stray_reading("gom")
 }
 
-test "what isn't a word is refused as before" {
+test "what isn't a word is refused, even if its meaning is in Hangul" {
   expect read_argument("bear=곰") fails hangul.NotASyllable { word: "bear", char: 'b' }
 }

@@ -109,7 +109,7 @@ test "any words rest as Hangul, move without jumps or collisions, and close the 
   check(words_of(spellings))
 }
 
-test "so do one word, repeats, trades of place and crowded syllables" {
+test "one word, repeats, trades of place and crowded syllables rest, move and loop cleanly" {
   check(
     hangul.read_words(each("곰", "곰 곰 문", "가나 나가", "응 쀍쀍 이", "꽃 쌀 많 읊", "곰문 문곰"))
   )

@@ -20,7 +20,7 @@ test "spaces separate words" {
   expect read_words(" ").is_empty()
 }
 
-test "so do the full-width space that a keyboard can type, and the no-break space of pasted text" {
+test "a keyboard's full-width space and pasted text's no-break space separate words" {
   space = each("\u{3000}", "\u{A0}")
   expect read_words("바다{space}곰{space}") == read_words("바다 곰")
   expect read_words(space).is_empty()

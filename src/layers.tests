@@ -187,6 +187,6 @@ test "in any film, wood is painted over the beams, rings and people that it hide
   check_order_of_wood_and_people(scene_of(words_of(spellings)))
 }
 
-test "so it is with ponds, and where a ring is one of three things that hide each other in turn" {
+test "ponds are painted in order, as is a ring among three things that hide each other in turn" {
   check_order_of_wood_and_people(scene_from(each("응 형 마", "평화 창문 여행 가을")))
 }

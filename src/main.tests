@@ -257,7 +257,7 @@ test "the SVG spells the words in the order that they were given" (spellings: Sp
   check_spells(words.join(" "), words)
 }
 
-test "so it does with slanting legs, rings, repeats and words of different lengths" with scenarios {
+test "the SVG spells slanting legs, rings, repeats and words of different lengths" with scenarios {
   text = each("교 규 틀", "꽃 쌀 좋 읊", "곰", "날 날 달", "이 대한민국 학교")
   check_spells(text, text.words().map(word => "{word}"))
 }
@@ -326,7 +326,7 @@ test "any pictures can share a page, even if they differ in just one way" (
   ])
 }
 
-test "so can still pictures, ponds and the default words" with scenarios {
+test "still pictures, ponds and the default words can share a page" with scenarios {
   check_can_share_a_page(["곰", "문", "곰 곰", "응 형 마", "", "--cards"])
 }
 

@@ -100,7 +100,7 @@ test "the marker is at the card of the resting word, whichever words repeat" (
   for ticks in [usual_rest_ticks, rest_ticks] { check(order.map(word => Entry { word }), ticks) }
 }
 
-test "so it is for one word, nothing but repeats, and several rows" {
+test "the marker is at the right card for one word, nothing but repeats, and several rows" {
   wide = "={"熊".repeat(24)}"
   arguments: List<Text> = each(
     ["곰"],

@@ -48,7 +48,7 @@ test "people are up before their seat goes, are never struck, and never jump" (
   for ticks in [usual_rest_ticks, rest_ticks] { check(scene_of(words_of(spellings), ticks)) }
 }
 
-test "that holds with no spares, with one, and with a crowd, however short the rest" {
+test "people are safe and never jump with no spares, one or a crowd, however short the rest" {
   check(scene_from(each("곰 문", "나 다", "이 쀍쀍쀍 응응"), each(10, 27, 45, 46, 56, 600)))
 }
 

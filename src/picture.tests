@@ -127,10 +127,10 @@ test "at every tick, the SVG shows each piece, person and shadow where the film 
   check(scene_of(words_of(spellings)))
 }
 
-test "so it does for a still model, a turn, a bench, and slanting legs with ponds" {
+test "the SVG matches the film for a still model, a turn, a bench, and slanting legs with ponds" {
   check(scene_from(each("곰", "가 가", "곰 문", "나 다", "산 형 차")))
 }
 
-test "so it does at the shortest rest, an odd one and the longest" {
+test "the SVG matches the film at the shortest rest, an odd one and the longest" {
   check(scene_from(each("곰", "나 다 아"), each(10, 125, 600)))
 }

@@ -44,7 +44,7 @@ test "any words are built exactly, with the least new timber" (spellings: Spelli
   check(slots_of_each(words_of(spellings)))
 }
 
-test "one word, repeated words and words of very different sizes" {
+test "one word, repeats and words of very different sizes are built with the least new timber" {
   check(built_from(each("곰", "곰 곰", "곰 문 곰 문", "이 쀍쀍쀍 응 대한민국", "가나 나가 가가")))
 }
 

@@ -9,7 +9,7 @@ test "some finals merge with the ㅎ of 혀, 혔 or 히" {
     == "dachida gachyeotda japyeo makida makin teuki balkida neolpida machida anchyeo ipimnida"
 }
 
-test "no other final does, and none merges with any other ㅎ" {
+test "ㄴ and ㅁ don't merge with 히, and no final merges with the ㅎ of 하, 학, 현 or 형" {
   expect said("축하 입학 집현전 맏형 천천히 열심히 생각하다")
     == "chukha iphak jiphyeonjeon mathyeong cheoncheonhi yeolsimhi saenggakhada"
 }
@@ -47,17 +47,17 @@ test "k, t and p are nasal before ㄴ, ㄹ and ㅁ" {
     == "baengma jongno wangsimni myeonni nonneun gamsahamnida"
 }
 
-test "nothing else changes" {
+test "where no rule fits, a final and an initial keep their own sounds" {
   expect said("학교 묵호 벚꽃 닭 여덟 라디오 희망 나라")
     == "hakgyo mukho beotkkot dak yeodeol radio huimang nara"
 }
 
-test "less common finals follow the same rules, inside a word and at its end" {
+test "less common finals are read by the rules, inside a word and at its end" {
   expect said("밖에 넋이 앉아 굳이 훑이다 닳도록 않는 읊다 삶 값 부엌 칡과 삵과")
     == "bakke neoksi anja guji hulchida daltorok anneun eupda sam gap bueok chikgwa sakgwa"
 }
 
-// The model follows the tickets' words. It works on written letters, and not on hangul's tables.
+// The model follows the rules in NOTES.md. It works on written letters, and not on hangul's tables.
 const model_initials =
   "ㄱg ㄲkk ㄴn ㄷd ㄸtt ㄹr ㅁm ㅂb ㅃpp ㅅs ㅆss ㅇ ㅈj ㅉjj ㅊch ㅋk ㅌt ㅍp ㅎh"
 
@@ -124,7 +124,7 @@ fn model(syllables: [Syllable]) -> Text {
   reading + spelled(model_stays, final)
 }
 
-test "every final meets every initial and vowel as the ticket says" {
+test "readings match the model for every final before every initial and vowel" {
   for final_index in 0..28 {
     for initial_index in 0..19 {
       for vowel_index in 0..21 {
@@ -135,8 +135,8 @@ test "every final meets every initial and vowel as the ticket says" {
   }
 }
 
-// These rules go by whole syllables, so 혀 isn't like 현, and 닭 isn't like 맑.
-test "so does every final before every syllable that begins with ㅇ or ㅎ" {
+// Some rules go by whole syllables, so 혀 isn't like 현, and 닭 isn't like 맑.
+test "readings match the model for every final before every syllable that begins with ㅇ or ㅎ" {
   set_time_limit(120s)
   for next in syllables_from('아', '잏') + syllables_from('하', '힣') {
     for previous in syllables_from('가', '갛') {
@@ -145,7 +145,7 @@ test "so does every final before every syllable that begins with ㅇ or ㅎ" {
   }
 }
 
-test "so does every syllable before ㄱ, ㄲ and 히" {
+test "readings match the model for every syllable before ㄱ, ㄲ and 히" {
   set_time_limit(120s)
   for next in hangul.read_words("고꼬히")[0].syllables {
     for previous in every_syllable() {
@@ -154,6 +154,6 @@ test "so does every syllable before ㄱ, ㄲ and 히" {
   }
 }
 
-test "so do the syllables of any word" (spelling: Spelling) {
+test "readings match the model for any word" (spelling: Spelling) {
   expect reading_of(spelling) == model(spelling)
 }

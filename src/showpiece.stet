@@ -1,8 +1,8 @@
-// The changes of word that the brief describes, which the plan leaves undisturbed if it can.
+// The changes of word that SPEC.md describes, which the plan leaves undisturbed if it can.
 import ./building { Slot }
 import ./hangul { Syllable, Vowel }
 
-// Whether the two words are the same, or differ in one syllable in one of the brief's three ways.
+// Whether the two words are the same, or differ in one syllable by a swing, a roof or a turn.
 pub fn is_between(from: [Slot], to: [Slot]) -> Bool {
   (before, after) = (syllables(from), syllables(to))
   if before.size != after.size { return false }

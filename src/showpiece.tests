@@ -86,7 +86,7 @@ fn changes_of(words: [Word]) -> List<Change> {
   List.filled_by(words.size, at => change_between(words[at], words[(at + 1) % words.size]))
 }
 
-// Returns the numbers of the changes that aren't shown as the brief describes them.
+// Returns the numbers of the changes that aren't shown as rule 5 describes them.
 fn disturbed(words: [Word]) -> List<Int> {
   (slots, changes) = (slots_of_each(words), changes_of(words))
   loop_film = scene_of(words).film
@@ -157,7 +157,7 @@ test "in any list, a showpiece is shown whole unless two swings share its run" (
   expect disturbed(words).all(at => swings_in_run(changes_of(words), at) >= 2)
 }
 
-test "lists that once broke up a swing, or took ㄷ's roof from ㄹ" {
+test "bringing the pieces home doesn't break up a swing, or take ㄷ's roof from ㄹ" {
   expect disturbed(hangul.read_words(each("말 물 소리 의자 감사 강", "날 달 봄"))) == []
 }
 
@@ -176,7 +176,7 @@ test "every syllable with ㅏ swings, and every one with a lone ㄴ only gains a
   }
 }
 
-test "the default words show all three, and both vowels of 바다 swing" {
+test "the default words show a turn, a roof and a swing, and both vowels of 바다 swing" {
   words = hangul.read_words("곰 문 날 달 바다 부두 마당 공원")
   expect disturbed(words) == []
   expect vowel_swings(words, word: 4, syllable: 0) and vowel_swings(words, word: 4, syllable: 1)

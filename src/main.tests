@@ -5,6 +5,8 @@ import ./watcher { is_wood, watch }
 
 fn with_tool(steps: fn()) { scenarios.run(main, autostart: false, steps) }
 
+// Words and files
+
 test "the picture is printed, or saved" with scenarios {
   with_tool(() => {
     printed = run_command("곰 문")
@@ -28,6 +30,13 @@ test "what isn't a Korean word is refused, and nothing is written" with scenario
   })
 }
 
+test "a lone letter is refused" with scenarios {
+  with_tool(() => {
+    result = run_command("곰 ㅏ")
+    expect result.exit_code == 2 and result.stdout == "" and result.stderr.contains("syllable")
+  })
+}
+
 test "a file that can't be saved is reported" with scenarios {
   with_tool(() => {
     result = run_command("곰 -o nowhere/bear.svg")
@@ -42,6 +51,8 @@ test "with no words it uses its own, and quoted words are split at spaces" with 
     expect run_command("'나 다'") == run_command("나 다")
   })
 }
+
+// Readings, meanings and --list
 
 fn check_list(arguments: Str, lines: [Str]) {
   with_tool(() => {
@@ -77,6 +88,13 @@ test "a list has what each word was given, and works out the other readings" wit
   )
 }
 
+test "a list is saved with a line for each word" with scenarios {
+  with_tool(() => {
+    expect run_command("--list 곰=bear -o words.txt") == CommandResult {}
+    expect read_file("words.txt") == "곰\tgom\tbear\n"
+  })
+}
+
 test "a reading that's given wins over the rules" with scenarios {
   check_list("'닫히다=be closed' '서울역/seoullyeok=Seoul Station' 잡혀/japhyeo", [
     "닫히다\tdachida\tbe closed",
@@ -101,6 +119,8 @@ test "a bad meaning or reading is refused by name, and nothing is written" with 
   })
 }
 
+// Cards
+
 fn cards_from(arguments: Str) -> List<Text> {
   expect run_command("{arguments} -o cards.svg") == CommandResult {}
   svg = read_file("cards.svg") else panic("nothing was saved")
@@ -118,6 +138,36 @@ test "there are cards with --cards, a meaning or a reading, and not otherwise" w
     expect cards_from("곰 문").is_empty() and cards_from("").is_empty()
   })
 }
+
+test "a meaning that looks like a link still shows as typed" with scenarios {
+  with_tool(() => {
+    expect cards_from(`'곰=url(#soft)' '문="url(#brass)" #thing-0'`)
+      == ["gom: url(#soft)", `mun: "url(#brass)" #thing-0`]
+  })
+}
+
+// All that's in the file after the title, apart from the cards, the size of the table and the
+// prefix of the ids.
+fn model_in(svg: Str) -> List<Text> {
+  prefix = svg.cut_text("<filter id=\"").1?.cut_text("soft").0 else panic("there's no filter")
+  bare = svg.replace(prefix, "")
+  model = bare.cut_text("<g id=\"cards\"").0.trim_suffix("</svg>\n")
+  model.split('\n')
+    .list()[1..]
+    .filter(line => not line.contains("url(#boards)"))
+    .map(line => "{line}")
+}
+
+test "cards change nothing about the timber or the people" (spellings: Spellings) with scenarios {
+  set_time_limit(120s)
+  words = words_of(spellings).map(word => word.text)
+  with_tool(() => {
+    (plain, carded) = (run_command(words.join(" ")), run_command(words.join("/a=b ") + " --cards"))
+    expect carded != plain and model_in(carded.stdout) == model_in(plain.stdout)
+  })
+}
+
+// The rest
 
 test "a bad rest is refused by name, even for a list, and nothing is written" with scenarios {
   rest = each(
@@ -190,11 +240,23 @@ test "of several rests the last counts, but each has to be good" with scenarios 
   with_tool(() => {
     expect run_command("--rest 3 --rest 2 곰 문") == run_command("--rest 2 곰 문")
     expect run_command("--rest 0 --rest 2 곰 문") == run_command("--rest 0 곰 문")
+    result = run_command("--rest 3. --rest 2 곰 문")
+    expect result.exit_code == 2 and result.stdout == "" and result.stderr.contains("rest")
   })
 }
 
 test "a good rest doesn't change a list" with scenarios {
   check_list("--rest 1 곰=bear 문", ["곰\tgom\tbear", "문\tmun"])
+}
+
+test "a list takes a rest with leading zeros, a full-width space and the longest reading"
+    with scenarios {
+  longest = "Zz".repeat(20)
+  check_list("--rest 007.5 --rest 2 '바다\u{3000}곰 문/{longest}'", [
+    "바다\tbada",
+    "곰\tgom",
+    "문\t{longest}",
+  ])
 }
 
 test "the help shows --rest, which needs a value" with scenarios {
@@ -219,26 +281,7 @@ test "the help says that one rest goes for all the words" with scenarios {
   })
 }
 
-// All that's in the file after the title, apart from the cards, the size of the table and the
-// prefix of the ids.
-fn model_in(svg: Str) -> List<Text> {
-  prefix = svg.cut_text("<filter id=\"").1?.cut_text("soft").0 else panic("there's no filter")
-  bare = svg.replace(prefix, "")
-  model = bare.cut_text("<g id=\"cards\"").0.trim_suffix("</svg>\n")
-  model.split('\n')
-    .list()[1..]
-    .filter(line => not line.contains("url(#boards)"))
-    .map(line => "{line}")
-}
-
-test "cards change nothing about the timber or the people" (spellings: Spellings) with scenarios {
-  set_time_limit(120s)
-  words = words_of(spellings).map(word => word.text)
-  with_tool(() => {
-    (plain, carded) = (run_command(words.join(" ")), run_command(words.join("/a=b ") + " --cards"))
-    expect carded != plain and model_in(carded.stdout) == model_in(plain.stdout)
-  })
-}
+// What the picture shows
 
 // The loop comes back to the first word, and a repeated word only rests longer.
 fn check_spells(arguments: Str, words: [Text]) {
@@ -276,6 +319,8 @@ test "in the SVG, someone moves aside for the roof of ㄷ while two others stand
     expect before.size == 3 and after.count(person => before.has(person)) == 2
   })
 }
+
+// Pictures that share a web page
 
 test "a picture's timber moves as it does alone when another is pasted before it" with scenarios {
   (first, second) = each(
@@ -328,11 +373,4 @@ test "any pictures can share a page, even if they differ in just one way" (
 
 test "still pictures, ponds and the default words can share a page" with scenarios {
   check_can_share_a_page(["곰", "문", "곰 곰", "응 형 마", "", "--cards"])
-}
-
-test "a meaning that looks like a link still shows as typed" with scenarios {
-  with_tool(() => {
-    expect cards_from(`'곰=url(#soft)' '문="url(#brass)" #thing-0'`)
-      == ["gom: url(#soft)", `mun: "url(#brass)" #thing-0`]
-  })
 }

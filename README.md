@@ -67,8 +67,8 @@ NOTES.md. Those go by spelling alone, so two kinds of word need their own readin
 ## What is proved, and what is only tested
 
 The program makes a *plan* of which piece stands where in each word, then a *film* of every piece's
-position at each tenth of a second, and then the SVG. The proofs are about the plan, and about the
-film's rests. The movement between rests and the SVG itself are only tested.
+position at each tenth of a second, and then the SVG. The proofs are mostly about the plan and
+the film's rests. The movement between rests and the SVG itself aren't proved.
 
 **These are proved,** for any words:
 - The characters from 가 to 힣, and no others, are taken for syllables, and each is split by Unicode's rule.
@@ -95,8 +95,8 @@ route that's clear of the other timber, and each route ends within rounding of i
   It turns, swings and gains a roof as rule 5 in NOTES.md says, and moves alike at any rest.
 - **Nothing collides.** Seats are clear, people get up in time, and wood misses people, the table and
   other wood, which is checked to a twentieth of a beam's width 160 times a second.
-- **The SVG** is well formed, shows the film in the right painting order, spells the words when it's
-  played back, and shares no id with a different picture, which relies on a 64-bit hash.
+- **The SVG** is well formed, shows the film, and spells the words when it's played back. Its painting
+  order is compared with lines of sight. It shares no id with a different picture, thanks to a 64-bit hash.
 - **Cards** lie in order, show meanings as typed, and change nothing in the model. The marker is given
   the right times and spots, and slides smoothly and clear of the lettering.
 
